@@ -1,0 +1,110 @@
+// The members of a pool: what each is doing, and the values of those that are idle.
+
+import sorted { SortedMap }
+
+// Stands for one loan or job. It's good for one report, and is refused after that.
+pub type Ticket {
+  pool_id: Int,
+  // This is the same for all of a member's tickets, so it suits a log.
+  pub readonly member_id: Int,
+  turn: Int,
+}
+
+Ticket is Equal
+
+// A member that's out of the pool. It's kept with its ticket so that the two can't be mismatched.
+pub type Loan<T: Owned> { pub readonly ticket: Ticket, pub member: T }
+
+pub type Status = opening | idle | lent | closing
+
+pub data Record {
+  status: Status,
+  turn: Int = 0,  // This goes up whenever the member comes in, which voids its ticket.
+  expires_at: MonotonicTime = MonotonicTime.distant_future(),
+}
+
+// When an idle member can't be left alone any longer.
+pub fn Record.due_at(self) -> MonotonicTime { @expires_at }
+
+pub type Roster<T: Owned> {
+  pool_id: Int,
+  records: Map<Int, Record> = Map(),  // The keys are member ids, which are never used again.
+  idle: SortedMap<(MonotonicTime, Int), T> = SortedMap.new(),  // The keys are (due_at, member id).
+  next_id: Int = 0,
+  pub readonly opening: Int = 0,
+}
+  claim @opening == @records.values().count(record => record.status is :opening)
+  claim every id, _ in @records { id < @next_id }
+
+  // The members in `idle` are exactly those whose records say so.
+  claim @idle.is_valid()
+  claim every id, record in @records {
+    if record.status is :idle { @idle.has((record.due_at(), id)) }
+  }
+  claim every entry in @idle.entries() {
+    @records.get(entry.key.1) is some(record)
+      and record.status is :idle
+      and record.due_at() == entry.key.0
+  }
+
+pub fn Roster.new(pool_id: Int) -> Roster<T> { Roster { pool_id } }
+
+// Counts all the members, whatever they're doing.
+pub fn Roster.size(self) -> Size { @records.size }
+
+pub fn Roster.get(self, id: Int) -> Record? { try @records.get(id) }
+
+// Returns what a ticket is for, or none if it has been used or is another pool's.
+pub fn Roster.status_of(self, ticket: Ticket) -> Status? {
+  record = try @records.get(ticket.member_id)
+  is_current = ticket.pool_id == @pool_id and ticket.turn == record.turn
+  if is_current and record.status is not :idle { record.status } else { none }
+}
+
+// Returns the idle member that's due first, with its id.
+pub fn Roster.first_due(self) -> (Int, Record)? {
+  id = (try @idle.first()).key.1
+  (id, @records[id])
+}
+
+// Returns the idle member that's due last, with its id.
+pub fn Roster.last_due(self) -> (Int, Record)? {
+  id = (try @idle.last()).key.1
+  (id, @records[id])
+}
+
+// Adds a member that's yet to be opened.
+pub fn Roster.start_opening(edit self) -> Ticket {
+  member_id = @next_id
+  @next_id += 1
+  @records[member_id] = Record { status: :opening }
+  @opening += 1
+  Ticket { pool_id: @pool_id, member_id, turn: 0 }
+}
+
+// Takes in a member that has been opened or lent, and makes it idle.
+pub fn Roster.take_in(edit self, id: Int, take member: T, expires_at: MonotonicTime) {
+  proved require @get(id) is some(current) and current.status is not :idle
+
+  edit record = @records[id]
+  if record.status is :opening { @opening -= 1 }
+  record = Record { status: :idle, turn: record.turn + 1, expires_at }
+  _ = @idle.put((record.due_at(), id), member)
+}
+
+// Hands an idle member out, for the purpose that `status` names.
+pub fn Roster.hand_out(edit self, id: Int, status: Status) -> Loan<T> {
+  proved require @get(id)?.status == :idle, status is :lent | :closing
+
+  edit record = @records[id]
+  member = @idle.remove((record.due_at(), id)) else panic("an idle member's value is kept")
+  record.status = status
+  Loan { ticket: Ticket { pool_id: @pool_id, member_id: id, turn: record.turn }, member }
+}
+
+// Forgets a member that's out and won't be back.
+pub fn Roster.remove(edit self, id: Int) {
+  proved require @get(id) is some(current) and current.status is not :idle
+
+  if @records.swap_remove(id)?.status == :opening { @opening -= 1 }
+}
