@@ -1,3 +1,165 @@
 // Keeps the books for a bounded pool of connections, or of anything else that's worth reusing.
+//
+// The pool does no work and reads no clock. Report what has happened, call `next` until it returns
+// none, and call it again after the next report or at `wake_time`, whichever comes first.
 
 pub module
+
+import ./line { Line, Waiter }
+import ./roster { Roster }
+
+pub type Ticket = roster.Ticket
+pub type Loan<T: Owned> = roster.Loan<T>
+
+pub type Capacity = Int where it >= 1
+pub type Interval = Duration where it > 0s
+
+pub data Settings {
+  capacity: Capacity,  // This counts members that are being opened or closed too.
+  max_age: Interval,   // A member's age starts when it's reported as opened.
+}
+
+// Stands for one borrower's place in line. Use it as a key to find who is waiting.
+pub type Request { pool_id: Int, number: Int }
+
+Request is Equal
+
+// What the caller has to do. A member keeps its place in the pool until its ticket is reported, so
+// give each job a time limit, and report it even if it fails.
+pub type Action<T: Owned> =
+  | open(Ticket)            // Open a member, and report `opened` or `open_failed`.
+  | lend(Request, Loan<T>)  // Give the loan to this waiter, and `give_back` when it's done.
+  | retire(Ticket, T)       // Close the member, and report `retired`.
+  | time_out(Request)       // Tell this waiter that its deadline has passed.
+
+// A report's ticket had been used, was for another kind of job, or was another pool's. Nothing has
+// changed, and `value` is the loan, the member or the ticket that the report brought.
+pub data Refused<V: Owned> { value: V }
+
+Refused<V: Owned> is Shown {
+  fn text(self) -> Text { "the pool wasn't expecting that report" }
+}
+
+// It's unique because a copy would lend the same members again.
+pub unique type Pool<T: Owned> {
+  id: Int,
+  pub readonly settings: Settings,
+  members: Roster<T>,
+  waiters: Line = Line.new(),
+  // The latest time that has been reported. Callers that share a pool may report slightly out of
+  // order, and that mustn't make a member young again.
+  clock: MonotonicTime = MonotonicTime.distant_past(),
+}
+  claim @members.size() <= @settings.capacity
+
+// Returns an empty pool. It tells its own loans from other pools' by `id`, so give each pool a
+// different one, such as `Random.below(1 << 62)`.
+pub fn Pool.new(id: Int, settings: Settings) -> Pool<T> {
+  Pool { id, settings, members: Roster.new(id) }
+}
+
+// Counts all the members, including those that are being opened or closed.
+pub fn Pool.size(self) -> Size { @members.size() }
+
+// Counts the requests that haven't been served, timed out or canceled.
+pub fn Pool.waiting(self) -> Size { @waiters.size() }
+
+// Joins the back of the line. Unless it's canceled, the request gets one answer from `next`, which
+// is `:lend` or `:time_out`.
+pub fn Pool.request(edit self, timeout: Duration, now: MonotonicTime) -> Request {
+  @clock = max(@clock, now)
+  number = @waiters.join(Waiter { arrived_at: @clock, deadline: @clock + timeout })
+  Request { pool_id: @id, number }
+}
+
+// Withdraws a request. Returns false if it isn't waiting. If that's because it has just been
+// served, its loan still has to be given back.
+pub fn Pool.cancel(edit self, request: Request) -> Bool {
+  request.pool_id == @id and @waiters.leave(request.number)
+}
+
+// Reports that an `:open` succeeded.
+pub fn Pool.opened(edit self, ticket: Ticket, take member: T, now: MonotonicTime) fails Refused<T> {
+  if @members.status_of(ticket) is not some(:opening) { fail Refused { value: member } }
+  @clock = max(@clock, now)
+  @members.take_in(ticket.member_id, member, @clock + @settings.max_age)
+}
+
+// Reports that an `:open` failed, and left nothing to close.
+pub fn Pool.open_failed(edit self, ticket: Ticket, now: MonotonicTime) fails Refused<Ticket> {
+  if @members.status_of(ticket) is not some(:opening) { fail Refused { value: ticket } }
+  @clock = max(@clock, now)
+  @members.remove(ticket.member_id)
+}
+
+// Returns a member that's in working order.
+pub fn Pool.give_back(edit self, take loan: Loan<T>, now: MonotonicTime) fails Refused<Loan<T>> {
+  record = @members.record_of_loan(loan.ticket) else fail Refused { value: loan }
+  @clock = max(@clock, now)
+  @members.take_in(loan.ticket.member_id, take loan.member, record.expires_at)
+}
+
+// Reports that a `:retire` is done, which makes room for another member.
+pub fn Pool.retired(edit self, ticket: Ticket) fails Refused<Ticket> {
+  if @members.status_of(ticket) is not some(:closing) { fail Refused { value: ticket } }
+  @members.remove(ticket.member_id)
+}
+
+// Returns the next thing to do, or none if there's nothing until `wake_time` or another report.
+// It's decided for `now`, so act on it straight away.
+pub fn Pool.next(edit self, now: MonotonicTime) -> Action<T>? {
+  @clock = max(@clock, now)
+  if @possible_loan() is some((number, id)) {
+    _ = @waiters.leave(number)
+    return :lend(Request { pool_id: @id, number }, @members.hand_out(id, :lent))
+  }
+
+  // Late waiters go before anything is opened for them.
+  if @waiters.earliest_deadline() is some((deadline, number)) and deadline < @clock {
+    return @time_out(number)
+  }
+
+  if @members.first_due() is some((id, record)) and record.expires_at <= @clock {
+    loan = @members.hand_out(id, :closing)
+    return :retire(loan.ticket, take loan.member)
+  }
+
+  if @needs_member() { return :open(@members.start_opening()) }
+
+  // This comes after opening, or a pool whose requests all had no time to wait would stay empty.
+  if @waiters.earliest_deadline() is some((deadline, number)) and deadline == @clock {
+    return @time_out(number)
+  }
+
+  none
+}
+
+// Returns when `next` will have something to do, or none if that takes another report. If it has
+// something already, this is the latest time that has been reported.
+pub fn Pool.wake_time(self) -> MonotonicTime? {
+  if @possible_loan() is not none or @needs_member() { return @clock }
+  deadline = @waiters.earliest_deadline()?.0
+  member_due = @members.first_due().map(((_, record)) => record.due_at())
+  max(@clock, try earlier(deadline, member_due))
+}
+
+// Returns the number of the first waiter and the id of a member for it, if it can be served now.
+fn Pool.possible_loan(self) -> (Int, Int)? {
+  (number, waiter) = try @waiters.front()
+  (id, record) = try @members.last_due()
+  if @clock <= waiter.deadline and @clock < record.expires_at { (number, id) } else { none }
+}
+
+// Whether there's a waiter that nothing is being opened for, and room to open something.
+fn Pool.needs_member(self) -> Bool {
+  @waiters.size() > @members.opening and @members.size() < @settings.capacity
+}
+
+fn Pool.time_out(edit self, number: Int) -> Action<T> {
+  _ = @waiters.leave(number)
+  :time_out(Request { pool_id: @id, number })
+}
+
+fn earlier(a: MonotonicTime?, b: MonotonicTime?) -> MonotonicTime? {
+  if a is some(first) and b is some(second) { min(first, second) } else { a else b }
+}

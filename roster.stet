@@ -61,6 +61,11 @@ pub fn Roster.status_of(self, ticket: Ticket) -> Status? {
   if is_current and record.status is not :idle { record.status } else { none }
 }
 
+// Returns the record of a member that's out under this ticket, and is expected back.
+pub fn Roster.record_of_loan(self, ticket: Ticket) -> Record? {
+  if @status_of(ticket) is some(:lent) { @get(ticket.member_id) } else { none }
+}
+
 // Returns the idle member that's due first, with its id.
 pub fn Roster.first_due(self) -> (Int, Record)? {
   id = (try @idle.first()).key.1

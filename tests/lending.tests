@@ -1,0 +1,83 @@
+import ./helpers {
+  at, borrow_new, expect_loan, expect_open, expect_rest, expect_retire, expect_time_out, new_pool,
+}
+
+test "a member is opened on demand, and then reused" {
+  var names = new_pool(2)
+  expect_rest(edit names, 0s, until: none)
+  names.give_back(borrow_new(edit names, "a", 0s), at(1s))
+  request = names.request(1m, at(2s))
+  expect names.wake_time() == at(2s)
+  expect expect_loan(edit names, request, 2s).member == "a"
+  expect_rest(edit names, 2s, until: none)
+  expect names.size() == 1 and names.waiting() == 0
+}
+
+test "members that are being opened count toward capacity" {
+  var names = new_pool(2)
+  for _ in 0..3 { _ = names.request(1m, at(0s)) }
+  for _ in 0..2 { _ = expect_open(edit names, 0s) }
+  expect_rest(edit names, 0s, until: 1m)
+}
+
+test "waiters are served in arrival order, unless they cancel or time out" {
+  var names = new_pool(1)
+  loan = borrow_new(edit names, "a", 0s)
+  canceled = names.request(1m, at(0s))
+  late = names.request(5s, at(0s))
+  first = names.request(9m, at(0s))
+  second = names.request(1m, at(0s))
+  expect names.cancel(canceled)
+  expect not names.cancel(canceled)
+  expect_rest(edit names, 0s, until: 5s)
+
+  // The pool is woken late, with a member to spare, and the late waiter still doesn't get it.
+  names.give_back(loan, at(6s))
+  expect_time_out(edit names, late, 6s)
+  names.give_back(expect_loan(edit names, first, 6s), at(7s))
+  _ = expect_loan(edit names, second, 7s)
+  expect not names.cancel(late) and not names.cancel(second)
+}
+
+test "a request with no time to wait starts an open, and a later one gets that member" {
+  var names = new_pool(1)
+  early = names.request(0s, at(0s))
+  ticket = expect_open(edit names, 0s)
+  expect_time_out(edit names, early, 0s)
+  names.opened(ticket, "a", at(1s))
+  later = names.request(0s, at(2s))
+  _ = expect_loan(edit names, later, 2s)
+}
+
+test "nothing is opened for a request whose deadline has already passed" {
+  var names = new_pool(1)
+  request = names.request(-1s, at(0s))
+  expect_time_out(edit names, request, 0s)
+  expect_rest(edit names, 0s, until: none)
+}
+
+test "a member that ages on loan is retired on return, and holds its place until it's closed" {
+  var names = new_pool(1)
+  loan = borrow_new(edit names, "a", 0s)
+  _ = names.request(2h, at(0s))
+  expect_rest(edit names, 1h, until: 2h)
+  names.give_back(loan, at(1h))
+  ticket = expect_retire(edit names, "a", 1h)
+  expect_rest(edit names, 1h, until: 2h)
+  names.retired(ticket)
+  _ = expect_open(edit names, 1h)
+}
+
+test "an idle member is retired at its maximum age" {
+  var names = new_pool(1)
+  names.give_back(borrow_new(edit names, "a", 0s), at(1h - 1us))
+  expect_rest(edit names, 1h - 1us, until: 1h)
+  _ = expect_retire(edit names, "a", 1h)
+}
+
+test "a time that's reported out of order doesn't make a member young again" {
+  var names = new_pool(1)
+  names.give_back(borrow_new(edit names, "a", 0s), at(1h))
+  _ = names.request(1m, at(59m))
+  _ = expect_retire(edit names, "a", 59m)
+}

@@ -1,0 +1,52 @@
+import pool { Pool, Refused, Settings }
+import ./helpers { at, borrow_new, expect_loan, expect_open, expect_rest, new_pool }
+
+test "a repeated return is refused, even once the member has been lent again" {
+  var names = new_pool(1)
+  first = borrow_new(edit names, "a", 0s)
+  names.give_back(first, at(1s))
+  expect names.give_back(first, at(1s)) fails Refused { .. }
+
+  request = names.request(1m, at(2s))
+  second = expect_loan(edit names, request, 2s)
+  _ = names.request(1m, at(2s))
+
+  // Not even the time is taken from a refused report, or the waiter would time out.
+  expect names.give_back(first, at(5h)) fails Refused { .. }
+  expect_rest(edit names, 2s, until: 62s)
+  names.give_back(second, at(3s))
+}
+
+test "another pool's loans and requests are unknown" {
+  var ours = new_pool(1, id: 1), theirs = new_pool(1, id: 2)
+  _ = borrow_new(edit ours, "a", 0s)
+  loan = borrow_new(edit theirs, "b", 0s)
+  expect ours.give_back(loan, at(0s)) fails Refused { .. }
+  _ = ours.request(1m, at(0s))
+  expect not ours.cancel(theirs.request(1m, at(0s)))
+}
+
+test "a ticket is only good for its own kind of report" {
+  var names = new_pool(2)
+  loan = borrow_new(edit names, "a", 0s)
+  expect names.opened(loan.ticket, "b", at(0s)) fails Refused { .. }
+  expect names.open_failed(loan.ticket, at(0s)) fails Refused { .. }
+  expect names.retired(loan.ticket) fails Refused { .. }
+  _ = names.request(1m, at(0s))
+  expect names.retired(expect_open(edit names, 0s)) fails Refused { .. }
+  expect names.size() == 2
+}
+
+unique type Socket { number: Int }
+
+test "a member that can't be copied is pooled, and is handed back if it's refused" {
+  var sockets = Pool<Socket>.new(1, Settings { capacity: 1, max_age: 1h })
+  _ = sockets.request(1m, at(0s))
+  some(:open(ticket)) = sockets.next(at(0s)) else panic("expected an open")
+  sockets.opened(ticket, Socket { number: 3 }, at(0s))
+
+  var handed_back: Int? = none
+  sockets.opened(ticket, Socket { number: 4 }, at(0s)) catch e { handed_back = e.value.number }
+  expect handed_back == 4
+  expect sockets.next(at(0s)) is some(:lend(_, loan)) and loan.member.number == 3
+}
