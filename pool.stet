@@ -8,6 +8,8 @@ pub module
 import ./line { Line, Waiter }
 import ./roster { Roster }
 
+const already_expired = MonotonicTime.distant_past()
+
 pub type Ticket = roster.Ticket
 pub type Loan<T: Owned> = roster.Loan<T>
 
@@ -97,6 +99,19 @@ pub fn Pool.give_back(edit self, take loan: Loan<T>, now: MonotonicTime) fails R
   record = @members.record_of_loan(loan.ticket) else fail Refused { value: loan }
   @clock = max(@clock, now)
   @members.take_in(loan.ticket.member_id, take loan.member, record.expires_at)
+}
+
+// Returns a member that's broken. It's retired, and never lent again.
+pub fn Pool.discard(edit self, take loan: Loan<T>) fails Refused<Loan<T>> {
+  if @members.record_of_loan(loan.ticket) is none { fail Refused { value: loan } }
+  @members.take_in(loan.ticket.member_id, take loan.member, already_expired)
+}
+
+// Reports that a loan's member is closed and won't come back, as when its borrower crashed and
+// dropped it. Its place is free at once.
+pub fn Pool.lost(edit self, ticket: Ticket) fails Refused<Ticket> {
+  if @members.record_of_loan(ticket) is none { fail Refused { value: ticket } }
+  @members.remove(ticket.member_id)
 }
 
 // Reports that a `:retire` is done, which makes room for another member.
