@@ -17,8 +17,9 @@ pub type Capacity = Int where it >= 1
 pub type Interval = Duration where it > 0s
 
 pub data Settings {
-  capacity: Capacity,  // This counts members that are being opened or closed too.
-  max_age: Interval,   // A member's age starts when it's reported as opened.
+  capacity: Capacity,           // This counts members that are being opened, checked or closed too.
+  max_age: Interval,            // A member's age starts when it's reported as opened.
+  check_after: Interval = 30s,  // A member is checked when it has been idle for this long.
 }
 
 // Stands for one borrower's place in line. Use it as a key to find who is waiting.
@@ -30,6 +31,7 @@ Request is Equal
 // give each job a time limit, and report it even if it fails.
 pub type Action<T: Owned> =
   | open(Ticket)            // Open a member, and report `opened` or `open_failed`.
+  | check(Loan<T>)          // Test the member. If it works, `give_back`, and otherwise `discard`.
   | lend(Request, Loan<T>)  // Give the loan to this waiter, and `give_back` when it's done.
   | retire(Ticket, T)       // Close the member, and report `retired`.
   | time_out(Request)       // Tell this waiter that its deadline has passed.
@@ -60,7 +62,7 @@ pub fn Pool.new(id: Int, settings: Settings) -> Pool<T> {
   Pool { id, settings, members: Roster.new(id) }
 }
 
-// Counts all the members, including those that are being opened or closed.
+// Counts all the members, including those that are being opened, checked or closed.
 pub fn Pool.size(self) -> Size { @members.size() }
 
 // Counts the requests that haven't been served, timed out or canceled.
@@ -84,7 +86,7 @@ pub fn Pool.cancel(edit self, request: Request) -> Bool {
 pub fn Pool.opened(edit self, ticket: Ticket, take member: T, now: MonotonicTime) fails Refused<T> {
   if @members.status_of(ticket) is not some(:opening) { fail Refused { value: member } }
   @clock = max(@clock, now)
-  @members.take_in(ticket.member_id, member, @clock + @settings.max_age)
+  @shelve(ticket, member, expires_at: @clock + @settings.max_age)
 }
 
 // Reports that an `:open` failed, and left nothing to close.
@@ -94,17 +96,17 @@ pub fn Pool.open_failed(edit self, ticket: Ticket, now: MonotonicTime) fails Ref
   @members.remove(ticket.member_id)
 }
 
-// Returns a member that's in working order.
+// Returns a member that's in working order, from a `:lend` or a `:check`.
 pub fn Pool.give_back(edit self, take loan: Loan<T>, now: MonotonicTime) fails Refused<Loan<T>> {
   record = @members.record_of_loan(loan.ticket) else fail Refused { value: loan }
   @clock = max(@clock, now)
-  @members.take_in(loan.ticket.member_id, take loan.member, record.expires_at)
+  @shelve(loan.ticket, take loan.member, record.expires_at)
 }
 
-// Returns a member that's broken. It's retired, and never lent again.
+// Returns a member that's broken, from a `:lend` or a `:check`. It's retired, and never lent again.
 pub fn Pool.discard(edit self, take loan: Loan<T>) fails Refused<Loan<T>> {
   if @members.record_of_loan(loan.ticket) is none { fail Refused { value: loan } }
-  @members.take_in(loan.ticket.member_id, take loan.member, already_expired)
+  @shelve(loan.ticket, take loan.member, already_expired)
 }
 
 // Reports that a loan's member is closed and won't come back, as when its borrower crashed and
@@ -134,7 +136,8 @@ pub fn Pool.next(edit self, now: MonotonicTime) -> Action<T>? {
     return @time_out(number)
   }
 
-  if @members.first_due() is some((id, record)) and record.expires_at <= @clock {
+  if @members.first_due() is some((id, record)) and record.due_at() <= @clock {
+    if @clock < record.expires_at { return :check(@members.hand_out(id, :checking)) }
     loan = @members.hand_out(id, :closing)
     return :retire(loan.ticket, take loan.member)
   }
@@ -159,15 +162,28 @@ pub fn Pool.wake_time(self) -> MonotonicTime? {
 }
 
 // Returns the number of the first waiter and the id of a member for it, if it can be served now.
+// The member is the one that's due last, which is usually the one that was used most recently.
 fn Pool.possible_loan(self) -> (Int, Int)? {
   (number, waiter) = try @waiters.front()
   (id, record) = try @members.last_due()
-  if @clock <= waiter.deadline and @clock < record.expires_at { (number, id) } else { none }
+  if @clock > waiter.deadline or @clock >= record.expires_at { return none }
+
+  // This goes by the waiter's arrival and not by the clock. Otherwise a short `check_after` could
+  // run out between each check and the call of `next`, and the member would never be lent.
+  if waiter.arrived_at < record.check_at { (number, id) } else { none }
 }
 
-// Whether there's a waiter that nothing is being opened for, and room to open something.
+// Whether there's a waiter that nothing is being opened for, and room to open something. A check
+// isn't counted on to supply a member, since checking a dead connection can take a long time.
 fn Pool.needs_member(self) -> Bool {
   @waiters.size() > @members.opening and @members.size() < @settings.capacity
+}
+
+// Makes a member idle, and schedules its check.
+fn Pool.shelve(edit self, ticket: Ticket, take member: T, expires_at: MonotonicTime) {
+  proved require @members.status_of(ticket) is not none
+
+  @members.take_in(ticket.member_id, member, expires_at, @clock + @settings.check_after)
 }
 
 fn Pool.time_out(edit self, number: Int) -> Action<T> {

@@ -15,16 +15,17 @@ Ticket is Equal
 // A member that's out of the pool. It's kept with its ticket so that the two can't be mismatched.
 pub type Loan<T: Owned> { pub readonly ticket: Ticket, pub member: T }
 
-pub type Status = opening | idle | lent | closing
+pub type Status = opening | idle | checking | lent | closing
 
 pub data Record {
   status: Status,
   turn: Int = 0,  // This goes up whenever the member comes in, which voids its ticket.
   expires_at: MonotonicTime = MonotonicTime.distant_future(),
+  check_at: MonotonicTime = MonotonicTime.distant_future(),
 }
 
 // When an idle member can't be left alone any longer.
-pub fn Record.due_at(self) -> MonotonicTime { @expires_at }
+pub fn Record.due_at(self) -> MonotonicTime { min(@expires_at, @check_at) }
 
 pub type Roster<T: Owned> {
   pool_id: Int,
@@ -63,7 +64,7 @@ pub fn Roster.status_of(self, ticket: Ticket) -> Status? {
 
 // Returns the record of a member that's out under this ticket, and is expected back.
 pub fn Roster.record_of_loan(self, ticket: Ticket) -> Record? {
-  if @status_of(ticket) is some(:lent) { @get(ticket.member_id) } else { none }
+  if @status_of(ticket) is some(:lent | :checking) { @get(ticket.member_id) } else { none }
 }
 
 // Returns the idle member that's due first, with its id.
@@ -87,19 +88,25 @@ pub fn Roster.start_opening(edit self) -> Ticket {
   Ticket { pool_id: @pool_id, member_id, turn: 0 }
 }
 
-// Takes in a member that has been opened or lent, and makes it idle.
-pub fn Roster.take_in(edit self, id: Int, take member: T, expires_at: MonotonicTime) {
+// Takes in a member that has been opened, checked or lent, and makes it idle.
+pub fn Roster.take_in(
+  edit self,
+  id: Int,
+  take member: T,
+  expires_at: MonotonicTime,
+  check_at: MonotonicTime,
+) {
   proved require @get(id) is some(current) and current.status is not :idle
 
   edit record = @records[id]
   if record.status is :opening { @opening -= 1 }
-  record = Record { status: :idle, turn: record.turn + 1, expires_at }
+  record = Record { status: :idle, turn: record.turn + 1, expires_at, check_at }
   _ = @idle.put((record.due_at(), id), member)
 }
 
 // Hands an idle member out, for the purpose that `status` names.
 pub fn Roster.hand_out(edit self, id: Int, status: Status) -> Loan<T> {
-  proved require @get(id)?.status == :idle, status is :lent | :closing
+  proved require @get(id)?.status == :idle, status is :checking | :lent | :closing
 
   edit record = @records[id]
   member = @idle.remove((record.due_at(), id)) else panic("an idle member's value is kept")

@@ -4,7 +4,7 @@ import pool { Loan, Pool, Request, Settings, Ticket }
 pub fn at(elapsed: Duration) -> MonotonicTime { MonotonicTime.distant_past() + 24h + elapsed }
 
 pub fn new_pool(capacity: pool.Capacity, id: Int = 1) -> Pool<Text> {
-  Pool.new(id, Settings { capacity, max_age: 1h })
+  Pool.new(id, Settings { capacity, max_age: 1h, check_after: 10m })
 }
 
 pub fn expect_open(edit names: Pool<Text>, now: Duration) -> Ticket {
@@ -15,6 +15,12 @@ pub fn expect_open(edit names: Pool<Text>, now: Duration) -> Ticket {
 pub fn expect_loan(edit names: Pool<Text>, request: Request, now: Duration) -> Loan<Text> {
   some(:lend(served, loan)) = names.next(at(now)) else panic("expected a loan")
   expect served == request
+  loan
+}
+
+pub fn expect_check(edit names: Pool<Text>, name: Str, now: Duration) -> Loan<Text> {
+  some(:check(loan)) = names.next(at(now)) else panic("expected a check")
+  expect loan.member == name
   loan
 }
 
