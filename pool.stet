@@ -6,6 +6,7 @@
 pub module
 
 import ./line { Line, Waiter }
+import ./retry { Retry }
 import ./roster { Roster }
 
 const already_expired = MonotonicTime.distant_past()
@@ -20,6 +21,10 @@ pub data Settings {
   capacity: Capacity,           // This counts members that are being opened, checked or closed too.
   max_age: Interval,            // A member's age starts when it's reported as opened.
   check_after: Interval = 30s,  // A member is checked when it has been idle for this long.
+
+  // Opening pauses after a failure. Each pause is twice the last, until an open succeeds.
+  first_retry_pause: Interval = 100ms,
+  longest_retry_pause: Interval = 10s,
 }
 
 // Stands for one borrower's place in line. Use it as a key to find who is waiting.
@@ -50,6 +55,7 @@ pub unique type Pool<T: Owned> {
   pub readonly settings: Settings,
   members: Roster<T>,
   waiters: Line = Line.new(),
+  retry: Retry,
   // The latest time that has been reported. Callers that share a pool may report slightly out of
   // order, and that mustn't make a member young again.
   clock: MonotonicTime = MonotonicTime.distant_past(),
@@ -59,7 +65,8 @@ pub unique type Pool<T: Owned> {
 // Returns an empty pool. It tells its own loans from other pools' by `id`, so give each pool a
 // different one, such as `Random.below(1 << 62)`.
 pub fn Pool.new(id: Int, settings: Settings) -> Pool<T> {
-  Pool { id, settings, members: Roster.new(id) }
+  retry = Retry.new(settings.first_retry_pause, settings.longest_retry_pause)
+  Pool { id, settings, members: Roster.new(id), retry }
 }
 
 // Counts all the members, including those that are being opened, checked or closed.
@@ -86,13 +93,16 @@ pub fn Pool.cancel(edit self, request: Request) -> Bool {
 pub fn Pool.opened(edit self, ticket: Ticket, take member: T, now: MonotonicTime) fails Refused<T> {
   if @members.status_of(ticket) is not some(:opening) { fail Refused { value: member } }
   @clock = max(@clock, now)
+  @retry.note_success()
   @shelve(ticket, member, expires_at: @clock + @settings.max_age)
 }
 
-// Reports that an `:open` failed, and left nothing to close.
+// Reports that an `:open` failed, and left nothing to close. The waiters keep their places, and
+// it's tried again after a pause if any of them are left.
 pub fn Pool.open_failed(edit self, ticket: Ticket, now: MonotonicTime) fails Refused<Ticket> {
   if @members.status_of(ticket) is not some(:opening) { fail Refused { value: ticket } }
   @clock = max(@clock, now)
+  @retry.note_failure(@clock)
   @members.remove(ticket.member_id)
 }
 
@@ -142,7 +152,7 @@ pub fn Pool.next(edit self, now: MonotonicTime) -> Action<T>? {
     return :retire(loan.ticket, take loan.member)
   }
 
-  if @needs_member() { return :open(@members.start_opening()) }
+  if @next_open_at() is some(time) and time <= @clock { return :open(@members.start_opening()) }
 
   // This comes after opening, or a pool whose requests all had no time to wait would stay empty.
   if @waiters.earliest_deadline() is some((deadline, number)) and deadline == @clock {
@@ -155,10 +165,10 @@ pub fn Pool.next(edit self, now: MonotonicTime) -> Action<T>? {
 // Returns when `next` will have something to do, or none if that takes another report. If it has
 // something already, this is the latest time that has been reported.
 pub fn Pool.wake_time(self) -> MonotonicTime? {
-  if @possible_loan() is not none or @needs_member() { return @clock }
+  if @possible_loan() is not none { return @clock }
   deadline = @waiters.earliest_deadline()?.0
   member_due = @members.first_due().map(((_, record)) => record.due_at())
-  max(@clock, try earlier(deadline, member_due))
+  max(@clock, try earlier(earlier(deadline, member_due), @next_open_at()))
 }
 
 // Returns the number of the first waiter and the id of a member for it, if it can be served now.
@@ -173,10 +183,11 @@ fn Pool.possible_loan(self) -> (Int, Int)? {
   if waiter.arrived_at < record.check_at { (number, id) } else { none }
 }
 
-// Whether there's a waiter that nothing is being opened for, and room to open something. A check
-// isn't counted on to supply a member, since checking a dead connection can take a long time.
-fn Pool.needs_member(self) -> Bool {
-  @waiters.size() > @members.opening and @members.size() < @settings.capacity
+// Returns when to open a member, if there's room and a waiter that nothing is being opened for. A
+// check isn't counted on to supply a member, since checking a dead connection can take a long time.
+fn Pool.next_open_at(self) -> MonotonicTime? {
+  if @waiters.size() <= @members.opening or @members.size() >= @settings.capacity { return none }
+  @retry.next_open_at(@members.opening)
 }
 
 // Makes a member idle, and schedules its check.

@@ -1,0 +1,29 @@
+// Decides when a member may be opened, after opens have failed.
+
+import backoff
+
+pub type Retry {
+  first_pause: Duration,
+  longest_pause: Duration,
+  pauses: Size = 0,  // How many there have been since an open last succeeded.
+  paused_until: MonotonicTime = MonotonicTime.distant_past(),
+}
+
+pub fn Retry.new(first_pause: Duration, longest_pause: Duration) -> Retry {
+  Retry { first_pause, longest_pause }
+}
+
+// Returns the earliest time for another open, given how many are under way. While opens are
+// failing they go one at a time, so this is none if another has to end first.
+pub fn Retry.next_open_at(self, under_way: Int) -> MonotonicTime? {
+  if @pauses > 0 and under_way > 0 { none } else { @paused_until }
+}
+
+pub fn Retry.note_failure(edit self, now: MonotonicTime) {
+  // Opens that were started together tend to fail together, and that's just one piece of news.
+  if now < @paused_until { return }
+  @pauses += 1
+  @paused_until = now + backoff.delay_after(@pauses, @first_pause, @longest_pause)
+}
+
+pub fn Retry.note_success(edit self) { self = Retry.new(@first_pause, @longest_pause) }
