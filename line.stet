@@ -48,6 +48,13 @@ pub fn Line.leave(edit self, number: Int) -> Bool {
   true
 }
 
+// Empties the line, and returns the waiters' numbers in order of arrival.
+pub fn Line.dismiss_all(edit self) -> List<Int> {
+  numbers = @by_arrival.keys()
+  self = Line { next_number: @next_number }
+  numbers
+}
+
 // Returns the waiter that arrived first, with its number.
 pub fn Line.front(self) -> (Int, Waiter)? {
   claim if result is some((number, waiter)) { @get(number) == waiter }

@@ -49,10 +49,18 @@ Refused<V: Owned> is Shown {
   fn text(self) -> Text { "the pool wasn't expecting that report" }
 }
 
+// A request was made after `close`.
+pub data Closed {}
+
+Closed is Shown {
+  fn text(self) -> Text { "the pool is closed" }
+}
+
 // It's unique because a copy would lend the same members again.
 pub unique type Pool<T: Owned> {
   id: Int,
   pub readonly settings: Settings,
+  pub readonly is_closed: Bool = false,
   members: Roster<T>,
   waiters: Line = Line.new(),
   retry: Retry,
@@ -75,9 +83,10 @@ pub fn Pool.size(self) -> Size { @members.size() }
 // Counts the requests that haven't been served, timed out or canceled.
 pub fn Pool.waiting(self) -> Size { @waiters.size() }
 
-// Joins the back of the line. Unless it's canceled, the request gets one answer from `next`, which
-// is `:lend` or `:time_out`.
-pub fn Pool.request(edit self, timeout: Duration, now: MonotonicTime) -> Request {
+// Joins the back of the line. Unless it's canceled or the pool is closed, the request gets one
+// answer from `next`, which is `:lend` or `:time_out`.
+pub fn Pool.request(edit self, timeout: Duration, now: MonotonicTime) -> Request fails Closed {
+  if @is_closed { fail Closed {} }
   @clock = max(@clock, now)
   number = @waiters.join(Waiter { arrived_at: @clock, deadline: @clock + timeout })
   Request { pool_id: @id, number }
@@ -132,6 +141,13 @@ pub fn Pool.retired(edit self, ticket: Ticket) fails Refused<Ticket> {
   @members.remove(ticket.member_id)
 }
 
+// Starts shutting down, and returns the requests that were waiting, in arrival order, so that they
+// can be turned away. Members are retired as they come in, so keep going until `size` is 0.
+pub fn Pool.close(edit self) -> List<Request> {
+  @is_closed = true
+  @waiters.dismiss_all().map(number => Request { pool_id: @id, number })
+}
+
 // Returns the next thing to do, or none if there's nothing until `wake_time` or another report.
 // It's decided for `now`, so act on it straight away.
 pub fn Pool.next(edit self, now: MonotonicTime) -> Action<T>? {
@@ -146,10 +162,13 @@ pub fn Pool.next(edit self, now: MonotonicTime) -> Action<T>? {
     return @time_out(number)
   }
 
-  if @members.first_due() is some((id, record)) and record.due_at() <= @clock {
-    if @clock < record.expires_at { return :check(@members.hand_out(id, :checking)) }
-    loan = @members.hand_out(id, :closing)
-    return :retire(loan.ticket, take loan.member)
+  if @members.first_due() is some((id, record)) {
+    if @is_closed or record.expires_at <= @clock {
+      loan = @members.hand_out(id, :closing)
+      return :retire(loan.ticket, take loan.member)
+    }
+
+    if record.check_at <= @clock { return :check(@members.hand_out(id, :checking)) }
   }
 
   if @next_open_at() is some(time) and time <= @clock { return :open(@members.start_opening()) }
@@ -167,7 +186,8 @@ pub fn Pool.next(edit self, now: MonotonicTime) -> Action<T>? {
 pub fn Pool.wake_time(self) -> MonotonicTime? {
   if @possible_loan() is not none { return @clock }
   deadline = @waiters.earliest_deadline()?.0
-  member_due = @members.first_due().map(((_, record)) => record.due_at())
+  member_due =
+    @members.first_due().map(((_, record)) => if @is_closed { @clock } else { record.due_at() })
   max(@clock, try earlier(earlier(deadline, member_due), @next_open_at()))
 }
 
