@@ -11,6 +11,7 @@ import ./roster { Roster }
 
 const already_expired = MonotonicTime.distant_past()
 
+pub type Status = roster.Status  // This is opening, idle, checking, lent or closing.
 pub type Ticket = roster.Ticket
 pub type Loan<T: Owned> = roster.Loan<T>
 
@@ -79,6 +80,9 @@ pub fn Pool.new(id: Int, settings: Settings) -> Pool<T> {
 
 // Counts all the members, including those that are being opened, checked or closed.
 pub fn Pool.size(self) -> Size { @members.size() }
+
+// Counts the members that have this status, for metrics. It looks at every member.
+pub fn Pool.count(self, status: Status) -> Int { @members.count(status) }
 
 // Counts the requests that haven't been served, timed out or canceled.
 pub fn Pool.waiting(self) -> Size { @waiters.size() }

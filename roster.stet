@@ -53,6 +53,10 @@ pub fn Roster.new(pool_id: Int) -> Roster<T> { Roster { pool_id } }
 // Counts all the members, whatever they're doing.
 pub fn Roster.size(self) -> Size { @records.size }
 
+pub fn Roster.count(self, status: Status) -> Int {
+  @records.count((_, record) => record.status == status)
+}
+
 pub fn Roster.get(self, id: Int) -> Record? { try @records.get(id) }
 
 // Returns what a ticket is for, or none if it has been used or is another pool's.
