@@ -69,7 +69,21 @@ pub unique type Pool<T: Owned> {
   // order, and that mustn't make a member young again.
   clock: MonotonicTime = MonotonicTime.distant_past(),
 }
+  // Capacity is never exceeded, and a member is counted until it's reported to be gone.
   claim @members.size() <= @settings.capacity
+  claim every pub method { @settings == old @settings }
+  claim every pub method except [open_failed, lost, retired] {
+    every id: Int {
+      if (old self).members.get(id) is not none { @members.get(id) is not none }
+    }
+  }
+
+  // A ticket that has been used never becomes good again.
+  claim every pub method {
+    every ticket: Ticket {
+      if (old self).members.is_spent(ticket) { @members.is_spent(ticket) }
+    }
+  }
 
 // Returns an empty pool. It tells its own loans from other pools' by `id`, so give each pool a
 // different one, such as `Random.below(1 << 62)`.
@@ -90,6 +104,8 @@ pub fn Pool.waiting(self) -> Size { @waiters.size() }
 // Joins the back of the line. Unless it's canceled or the pool is closed, the request gets one
 // answer from `next`, which is `:lend` or `:time_out`.
 pub fn Pool.request(edit self, timeout: Duration, now: MonotonicTime) -> Request fails Closed {
+  claim identical(@members, old @members)
+
   if @is_closed { fail Closed {} }
   @clock = max(@clock, now)
   number = @waiters.join(Waiter { arrived_at: @clock, deadline: @clock + timeout })
@@ -99,11 +115,19 @@ pub fn Pool.request(edit self, timeout: Duration, now: MonotonicTime) -> Request
 // Withdraws a request. Returns false if it isn't waiting. If that's because it has just been
 // served, its loan still has to be given back.
 pub fn Pool.cancel(edit self, request: Request) -> Bool {
+  claim identical(@members, old @members)
+
   request.pool_id == @id and @waiters.leave(request.number)
 }
 
 // Reports that an `:open` succeeded.
 pub fn Pool.opened(edit self, ticket: Ticket, take member: T, now: MonotonicTime) fails Refused<T> {
+  claim fails == ((old self).members.status_of(ticket) != :opening)
+  claim if fails { identical(self, old self) } else { @has_settled(ticket, old self) }
+  claim if succeeds {
+    identical(@members.value_of(ticket.member_id), some(old member))
+  }
+
   if @members.status_of(ticket) is not some(:opening) { fail Refused { value: member } }
   @clock = max(@clock, now)
   @retry.note_success()
@@ -113,6 +137,10 @@ pub fn Pool.opened(edit self, ticket: Ticket, take member: T, now: MonotonicTime
 // Reports that an `:open` failed, and left nothing to close. The waiters keep their places, and
 // it's tried again after a pause if any of them are left.
 pub fn Pool.open_failed(edit self, ticket: Ticket, now: MonotonicTime) fails Refused<Ticket> {
+  claim fails == ((old self).members.status_of(ticket) != :opening)
+  claim if fails { identical(self, old self) } else { @has_settled(ticket, old self) }
+  claim if succeeds { @members.get(ticket.member_id) is none }
+
   if @members.status_of(ticket) is not some(:opening) { fail Refused { value: ticket } }
   @clock = max(@clock, now)
   @retry.note_failure(@clock)
@@ -121,6 +149,14 @@ pub fn Pool.open_failed(edit self, ticket: Ticket, now: MonotonicTime) fails Ref
 
 // Returns a member that's in working order, from a `:lend` or a `:check`.
 pub fn Pool.give_back(edit self, take loan: Loan<T>, now: MonotonicTime) fails Refused<Loan<T>> {
+  spec ticket = old loan.ticket
+
+  claim fails == not (old self).is_on_loan(ticket)
+  claim if fails { identical(self, old self) } else { @has_settled(ticket, old self) }
+  claim if succeeds {
+    identical(@members.value_of(ticket.member_id), some(old loan.member))
+  }
+
   record = @members.record_of_loan(loan.ticket) else fail Refused { value: loan }
   @clock = max(@clock, now)
   @shelve(loan.ticket, take loan.member, record.expires_at)
@@ -128,6 +164,14 @@ pub fn Pool.give_back(edit self, take loan: Loan<T>, now: MonotonicTime) fails R
 
 // Returns a member that's broken, from a `:lend` or a `:check`. It's retired, and never lent again.
 pub fn Pool.discard(edit self, take loan: Loan<T>) fails Refused<Loan<T>> {
+  spec ticket = old loan.ticket
+
+  claim fails == not (old self).is_on_loan(ticket)
+  claim if fails { identical(self, old self) } else { @has_settled(ticket, old self) }
+  claim if succeeds {
+    identical(@members.value_of(ticket.member_id), some(old loan.member))
+  }
+
   if @members.record_of_loan(loan.ticket) is none { fail Refused { value: loan } }
   @shelve(loan.ticket, take loan.member, already_expired)
 }
@@ -135,12 +179,20 @@ pub fn Pool.discard(edit self, take loan: Loan<T>) fails Refused<Loan<T>> {
 // Reports that a loan's member is closed and won't come back, as when its borrower crashed and
 // dropped it. Its place is free at once.
 pub fn Pool.lost(edit self, ticket: Ticket) fails Refused<Ticket> {
+  claim fails == not (old self).is_on_loan(ticket)
+  claim if fails { identical(self, old self) } else { @has_settled(ticket, old self) }
+  claim if succeeds { @members.get(ticket.member_id) is none }
+
   if @members.record_of_loan(ticket) is none { fail Refused { value: ticket } }
   @members.remove(ticket.member_id)
 }
 
 // Reports that a `:retire` is done, which makes room for another member.
 pub fn Pool.retired(edit self, ticket: Ticket) fails Refused<Ticket> {
+  claim fails == ((old self).members.status_of(ticket) != :closing)
+  claim if fails { identical(self, old self) } else { @has_settled(ticket, old self) }
+  claim if succeeds { @members.get(ticket.member_id) is none }
+
   if @members.status_of(ticket) is not some(:closing) { fail Refused { value: ticket } }
   @members.remove(ticket.member_id)
 }
@@ -148,6 +200,8 @@ pub fn Pool.retired(edit self, ticket: Ticket) fails Refused<Ticket> {
 // Starts shutting down, and returns the requests that were waiting, in arrival order, so that they
 // can be turned away. Members are retired as they come in, so keep going until `size` is 0.
 pub fn Pool.close(edit self) -> List<Request> {
+  claim identical(@members, old @members)
+
   @is_closed = true
   @waiters.dismiss_all().map(number => Request { pool_id: @id, number })
 }
@@ -155,6 +209,17 @@ pub fn Pool.close(edit self) -> List<Request> {
 // Returns the next thing to do, or none if there's nothing until `wake_time` or another report.
 // It's decided for `now`, so act on it straight away.
 pub fn Pool.next(edit self, now: MonotonicTime) -> Action<T>? {
+  // Only an idle member is handed out, and the books then say who has it.
+  claim match result {
+    some(:open(ticket)) => (old self).members.get(ticket.member_id) is none
+      and @members.status_of(ticket) == :opening
+      and @members.differs_only_in(ticket.member_id, old @members)
+    some(:check(loan)) => @has_handed_out(loan.ticket, loan.member, :checking, old self)
+    some(:lend(_, loan)) => @has_handed_out(loan.ticket, loan.member, :lent, old self)
+    some(:retire(ticket, member)) => @has_handed_out(ticket, member, :closing, old self)
+    some(:time_out(_)) | none => identical(@members, old @members)
+  }
+
   @clock = max(@clock, now)
   if @possible_loan() is some((number, id)) {
     _ = @waiters.leave(number)
@@ -228,4 +293,34 @@ fn Pool.time_out(edit self, number: Int) -> Action<T> {
 
 fn earlier(a: MonotonicTime?, b: MonotonicTime?) -> MonotonicTime? {
   if a is some(first) and b is some(second) { min(first, second) } else { a else b }
+}
+
+// The claims above are written in terms of these definitions, which are never compiled.
+
+// Whether a member is with a borrower or a checker, under this ticket.
+pub spec fn Pool.is_on_loan(self, ticket: Ticket) -> Bool {
+  @members.status_of(ticket) is some(:lent | :checking)
+}
+
+// Whether a report has used its ticket up, and has touched no other member and no waiter.
+spec fn Pool.has_settled(self, ticket: Ticket, before: Pool<T>) -> Bool {
+  @members.is_spent(ticket)
+    and @members.differs_only_in(ticket.member_id, before.members)
+    and identical(@waiters, before.waiters)
+}
+
+// Whether one member has gone from idle to `status`, and the pool has parted with its value.
+spec fn Pool.has_handed_out(
+  self,
+  ticket: Ticket,
+  member: T,
+  status: Status,
+  before: Pool<T>,
+) -> Bool {
+  id = ticket.member_id
+  before.members.get(id)?.status == :idle
+    and identical(before.members.value_of(id), some(member))
+    and @members.status_of(ticket) == status
+    and @members.value_of(id) is none
+    and @members.differs_only_in(id, before.members)
 }

@@ -71,6 +71,28 @@ pub fn Roster.record_of_loan(self, ticket: Ticket) -> Record? {
   if @status_of(ticket) is some(:lent | :checking) { @get(ticket.member_id) } else { none }
 }
 
+// Returns the value that's kept for a member, if it's idle.
+pub spec fn Roster.value_of(self, id: Int) -> T? {
+  record = try @records.get(id)
+  try @idle.get((record.due_at(), id))
+}
+
+// Whether a ticket's member has come in or gone since the ticket was issued.
+pub spec fn Roster.is_spent(self, ticket: Ticket) -> Bool {
+  match @get(ticket.member_id) {
+    some(record) => ticket.turn < record.turn
+    none => ticket.member_id < @next_id
+  }
+}
+
+// Whether every member but one is as it was `before`.
+pub spec fn Roster.differs_only_in(self, id: Int, before: Roster<T>) -> Bool {
+  every other: Int {
+    other == id
+      or (@get(other) == before.get(other) and identical(@value_of(other), before.value_of(other)))
+  }
+}
+
 // Returns the idle member that's due first, with its id.
 pub fn Roster.first_due(self) -> (Int, Record)? {
   id = (try @idle.first()).key.1
