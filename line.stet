@@ -28,7 +28,7 @@ pub fn Line.get(self, number: Int) -> Waiter? { try @by_arrival.get(number) }
 pub fn Line.join(edit self, waiter: Waiter) -> Int {
   claim result == old @next_number and @next_number == result + 1
   claim (old self).get(result) is none and @get(result) == waiter
-  claim every other: Int { other == result or @get(other) == (old self).get(other) }
+  claim @differs_only_in(result, old self)
 
   number = @next_number
   @next_number += 1
@@ -41,7 +41,7 @@ pub fn Line.join(edit self, waiter: Waiter) -> Int {
 pub fn Line.leave(edit self, number: Int) -> Bool {
   claim result == ((old self).get(number) is not none)
   claim @get(number) is none and @next_number == old @next_number
-  claim every other: Int { other == number or @get(other) == (old self).get(other) }
+  claim @differs_only_in(number, old self)
 
   waiter = @by_arrival.remove(number) else return false
   _ = @by_deadline.remove((waiter.deadline, number))
@@ -50,6 +50,9 @@ pub fn Line.leave(edit self, number: Int) -> Bool {
 
 // Empties the line, and returns the waiters' numbers in order of arrival.
 pub fn Line.dismiss_all(edit self) -> List<Int> {
+  claim @next_number == old @next_number
+  claim every number: Int { @get(number) is none }
+
   numbers = @by_arrival.keys()
   self = Line { next_number: @next_number }
   numbers
@@ -76,4 +79,9 @@ pub fn Line.earliest_deadline(self) -> (MonotonicTime, Int)? {
   }
 
   (try @by_deadline.first()).key
+}
+
+// Whether every waiter but one is as it was `before`.
+pub spec fn Line.differs_only_in(self, number: Int, before: Line) -> Bool {
+  every other: Int { other == number or @get(other) == before.get(other) }
 }

@@ -78,6 +78,20 @@ pub unique type Pool<T: Owned> {
     }
   }
 
+  // Time never runs backward, and nothing extends the life of a member that has been opened.
+  claim every pub method { @clock >= old @clock }
+  claim every number: Int {
+    if @waiters.get(number) is some(waiter) { waiter.arrived_at <= @clock }
+  }
+  claim every pub method {
+    every id: Int {
+      if (old self).members.get(id) is some(before) and @members.get(id) is some(after) {
+        before.status is :opening
+          or (after.status is not :opening and after.expires_at <= before.expires_at)
+      }
+    }
+  }
+
   // A ticket that has been used never becomes good again.
   claim every pub method {
     every ticket: Ticket {
@@ -105,6 +119,17 @@ pub fn Pool.waiting(self) -> Size { @waiters.size() }
 // answer from `next`, which is `:lend` or `:time_out`.
 pub fn Pool.request(edit self, timeout: Duration, now: MonotonicTime) -> Request fails Closed {
   claim identical(@members, old @members)
+  claim fails == old @is_closed
+  claim if fails { identical(self, old self) } else { @clock == max(old @clock, now) }
+
+  // A new request goes behind everyone who is waiting.
+  claim if succeeds {
+    @waiter(result)?.deadline == @clock + timeout
+      and @waiters.differs_only_in(result.number, old @waiters)
+      and every other: Int {
+        if (old self).waiters.get(other) is not none { other < result.number }
+      }
+  }
 
   if @is_closed { fail Closed {} }
   @clock = max(@clock, now)
@@ -116,6 +141,10 @@ pub fn Pool.request(edit self, timeout: Duration, now: MonotonicTime) -> Request
 // served, its loan still has to be given back.
 pub fn Pool.cancel(edit self, request: Request) -> Bool {
   claim identical(@members, old @members)
+  claim result == ((old self).waiter(request) is not none) and @waiter(request) is none
+  claim every other: Request {
+    other == request or @waiter(other) == (old self).waiter(other)
+  }
 
   request.pool_id == @id and @waiters.leave(request.number)
 }
@@ -126,6 +155,7 @@ pub fn Pool.opened(edit self, ticket: Ticket, take member: T, now: MonotonicTime
   claim if fails { identical(self, old self) } else { @has_settled(ticket, old self) }
   claim if succeeds {
     identical(@members.value_of(ticket.member_id), some(old member))
+      and @expiry(ticket) == max(old @clock, now) + @settings.max_age
   }
 
   if @members.status_of(ticket) is not some(:opening) { fail Refused { value: member } }
@@ -155,6 +185,8 @@ pub fn Pool.give_back(edit self, take loan: Loan<T>, now: MonotonicTime) fails R
   claim if fails { identical(self, old self) } else { @has_settled(ticket, old self) }
   claim if succeeds {
     identical(@members.value_of(ticket.member_id), some(old loan.member))
+      and @expiry(ticket) == (old self).expiry(ticket)
+      and @clock >= now
   }
 
   record = @members.record_of_loan(loan.ticket) else fail Refused { value: loan }
@@ -170,6 +202,8 @@ pub fn Pool.discard(edit self, take loan: Loan<T>) fails Refused<Loan<T>> {
   claim if fails { identical(self, old self) } else { @has_settled(ticket, old self) }
   claim if succeeds {
     identical(@members.value_of(ticket.member_id), some(old loan.member))
+      and @expiry(ticket) is some(time)
+      and time <= @clock
   }
 
   if @members.record_of_loan(loan.ticket) is none { fail Refused { value: loan } }
@@ -209,6 +243,8 @@ pub fn Pool.close(edit self) -> List<Request> {
 // Returns the next thing to do, or none if there's nothing until `wake_time` or another report.
 // It's decided for `now`, so act on it straight away.
 pub fn Pool.next(edit self, now: MonotonicTime) -> Action<T>? {
+  claim @clock == max(old @clock, now)
+
   // Only an idle member is handed out, and the books then say who has it.
   claim match result {
     some(:open(ticket)) => (old self).members.get(ticket.member_id) is none
@@ -219,6 +255,37 @@ pub fn Pool.next(edit self, now: MonotonicTime) -> Action<T>? {
     some(:retire(ticket, member)) => @has_handed_out(ticket, member, :closing, old self)
     some(:time_out(_)) | none => identical(@members, old @members)
   }
+
+  // The waiter that's served is the first in line, and is in time. The member isn't too old.
+  claim if result is some(:lend(request, loan)) {
+    (old self).waiter(request) is some(waiter)
+      and @clock <= waiter.deadline
+      and (old self).expiry(loan.ticket) is some(time)
+      and @clock < time
+      and every other: Int {
+        if @waiters.get(other) is not none { request.number < other }
+      }
+  }
+
+  // Nobody times out early, and nobody leaves the line without an answer.
+  claim if result is some(:time_out(request)) {
+    (old self).waiter(request) is some(waiter) and waiter.deadline <= @clock
+  }
+
+  claim if result is some(:lend(request, _) | :time_out(request)) {
+    @waiter(request) is none and @waiters.differs_only_in(request.number, old @waiters)
+  } else {
+    identical(@waiters, old @waiters)
+  }
+
+  // A member is only retired for a reason.
+  claim if result is some(:retire(ticket, _)) {
+    @is_closed or ((old self).expiry(ticket) is some(time) and time <= @clock)
+  }
+
+  // There's something to do exactly when `wake_time` said there would be.
+  claim (result is not none) == ((old self).wake_time() is some(time) and time <= @clock)
+  claim if result is none { @has_nothing_overdue() }
 
   @clock = max(@clock, now)
   if @possible_loan() is some((number, id)) {
@@ -300,6 +367,30 @@ fn earlier(a: MonotonicTime?, b: MonotonicTime?) -> MonotonicTime? {
 // Whether a member is with a borrower or a checker, under this ticket.
 pub spec fn Pool.is_on_loan(self, ticket: Ticket) -> Bool {
   @members.status_of(ticket) is some(:lent | :checking)
+}
+
+spec fn Pool.waiter(self, request: Request) -> Waiter? {
+  if request.pool_id == @id { @waiters.get(request.number) } else { none }
+}
+
+// When a ticket's member reaches its maximum age, or reached it.
+spec fn Pool.expiry(self, ticket: Ticket) -> MonotonicTime? {
+  @members.get(ticket.member_id)?.expires_at
+}
+
+// Whether no waiter is late, and no idle member is too old, due for a check or wanted by a waiter.
+spec fn Pool.has_nothing_overdue(self) -> Bool {
+  (every number: Int {
+    if @waiters.get(number) is some(waiter) { @clock < waiter.deadline }
+  })
+    and every id: Int {
+      if @members.get(id) is some(record) and record.status is :idle {
+        @clock < record.expires_at
+          and @clock < record.check_at
+          and not @is_closed
+          and every number: Int { @waiters.get(number) is none }
+      }
+    }
 }
 
 // Whether a report has used its ticket up, and has touched no other member and no waiter.
