@@ -43,10 +43,10 @@ pub type Action<T: Owned> =
   | time_out(Request)       // Tell this waiter that its deadline has passed.
 
 // A report's ticket had been used, was for another kind of job, or was another pool's. Nothing has
-// changed, and `value` is the loan, the member or the ticket that the report brought.
-pub data Refused<V: Owned> { value: V }
+// changed, and whatever the report brought is handed back.
+pub type Refused<T: Owned> = loan(Loan<T>) | member(T) | ticket(Ticket)
 
-Refused<V: Owned> is Shown {
+Refused<T: Owned> is Shown {
   fn text(self) -> Text { "the pool wasn't expecting that report" }
 }
 
@@ -158,7 +158,7 @@ pub fn Pool.opened(edit self, ticket: Ticket, take member: T, now: MonotonicTime
       and @expiry(ticket) == max(old @clock, now) + @settings.max_age
   }
 
-  if @members.status_of(ticket) is not some(:opening) { fail Refused { value: member } }
+  if @members.status_of(ticket) is not some(:opening) { fail :member(member) }
   @clock = max(@clock, now)
   @retry.note_success()
   @shelve(ticket, member, expires_at: @clock + @settings.max_age)
@@ -166,19 +166,19 @@ pub fn Pool.opened(edit self, ticket: Ticket, take member: T, now: MonotonicTime
 
 // Reports that an `:open` failed, and left nothing to close. The waiters keep their places, and
 // it's tried again after a pause if any of them are left.
-pub fn Pool.open_failed(edit self, ticket: Ticket, now: MonotonicTime) fails Refused<Ticket> {
+pub fn Pool.open_failed(edit self, ticket: Ticket, now: MonotonicTime) fails Refused<T> {
   claim fails == ((old self).members.status_of(ticket) != :opening)
   claim if fails { identical(self, old self) } else { @has_settled(ticket, old self) }
   claim if succeeds { @members.get(ticket.member_id) is none }
 
-  if @members.status_of(ticket) is not some(:opening) { fail Refused { value: ticket } }
+  if @members.status_of(ticket) is not some(:opening) { fail :ticket(ticket) }
   @clock = max(@clock, now)
   @retry.note_failure(@clock)
   @members.remove(ticket.member_id)
 }
 
 // Returns a member that's in working order, from a `:lend` or a `:check`.
-pub fn Pool.give_back(edit self, take loan: Loan<T>, now: MonotonicTime) fails Refused<Loan<T>> {
+pub fn Pool.give_back(edit self, take loan: Loan<T>, now: MonotonicTime) fails Refused<T> {
   spec ticket = old loan.ticket
 
   claim fails == not (old self).is_on_loan(ticket)
@@ -189,13 +189,13 @@ pub fn Pool.give_back(edit self, take loan: Loan<T>, now: MonotonicTime) fails R
       and @clock >= now
   }
 
-  record = @members.record_of_loan(loan.ticket) else fail Refused { value: loan }
+  record = @members.record_of_loan(loan.ticket) else fail :loan(loan)
   @clock = max(@clock, now)
   @shelve(loan.ticket, take loan.member, record.expires_at)
 }
 
 // Returns a member that's broken, from a `:lend` or a `:check`. It's retired, and never lent again.
-pub fn Pool.discard(edit self, take loan: Loan<T>) fails Refused<Loan<T>> {
+pub fn Pool.discard(edit self, take loan: Loan<T>) fails Refused<T> {
   spec ticket = old loan.ticket
 
   claim fails == not (old self).is_on_loan(ticket)
@@ -206,28 +206,28 @@ pub fn Pool.discard(edit self, take loan: Loan<T>) fails Refused<Loan<T>> {
       and time <= @clock
   }
 
-  if @members.record_of_loan(loan.ticket) is none { fail Refused { value: loan } }
+  if @members.record_of_loan(loan.ticket) is none { fail :loan(loan) }
   @shelve(loan.ticket, take loan.member, already_expired)
 }
 
 // Reports that a loan's member is closed and won't come back, as when its borrower crashed and
 // dropped it. Its place is free at once.
-pub fn Pool.lost(edit self, ticket: Ticket) fails Refused<Ticket> {
+pub fn Pool.lost(edit self, ticket: Ticket) fails Refused<T> {
   claim fails == not (old self).is_on_loan(ticket)
   claim if fails { identical(self, old self) } else { @has_settled(ticket, old self) }
   claim if succeeds { @members.get(ticket.member_id) is none }
 
-  if @members.record_of_loan(ticket) is none { fail Refused { value: ticket } }
+  if @members.record_of_loan(ticket) is none { fail :ticket(ticket) }
   @members.remove(ticket.member_id)
 }
 
 // Reports that a `:retire` is done, which makes room for another member.
-pub fn Pool.retired(edit self, ticket: Ticket) fails Refused<Ticket> {
+pub fn Pool.retired(edit self, ticket: Ticket) fails Refused<T> {
   claim fails == ((old self).members.status_of(ticket) != :closing)
   claim if fails { identical(self, old self) } else { @has_settled(ticket, old self) }
   claim if succeeds { @members.get(ticket.member_id) is none }
 
-  if @members.status_of(ticket) is not some(:closing) { fail Refused { value: ticket } }
+  if @members.status_of(ticket) is not some(:closing) { fail :ticket(ticket) }
   @members.remove(ticket.member_id)
 }
 

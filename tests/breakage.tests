@@ -1,4 +1,3 @@
-import pool { Refused }
 import ./helpers { at, borrow_new, expect_open, expect_rest, expect_retire, new_pool }
 
 test "a broken member is retired, and replaced once it's closed" {
@@ -6,12 +5,12 @@ test "a broken member is retired, and replaced once it's closed" {
   loan = borrow_new(edit names, "a", 0s)
   _ = names.request(1m, at(0s))
   names.discard(loan)
-  expect names.discard(loan) fails Refused { .. }
+  expect names.discard(loan) fails :loan(_)
   expect names.wake_time() == at(0s)
 
   ticket = expect_retire(edit names, "a", 0s)
   expect_rest(edit names, 0s, until: 1m)
-  expect names.lost(ticket) fails Refused { .. }
+  expect names.lost(ticket) fails :ticket(_)
   names.retired(ticket)
   _ = expect_open(edit names, 0s)
 }
@@ -22,7 +21,7 @@ test "a lost member frees its place, and can't be returned afterward" {
   names.lost(loan.ticket)
   expect names.size() == 0
   _ = borrow_new(edit names, "b", 0s)
-  expect names.lost(loan.ticket) fails Refused { .. }
-  expect names.give_back(loan, at(0s)) fails Refused { .. }
+  expect names.lost(loan.ticket) fails :ticket(_)
+  expect names.give_back(loan, at(0s)) fails :loan(_)
   expect names.size() == 1
 }

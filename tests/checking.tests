@@ -1,7 +1,7 @@
 import ./helpers {
   at, borrow_new, expect_check, expect_loan, expect_open, expect_rest, expect_retire, new_pool,
 }
-import pool { Pool, Refused, Settings }
+import pool { Pool, Settings }
 
 test "an idle member is checked at intervals, which start again with each use or check" {
   var names = new_pool(1)
@@ -10,7 +10,7 @@ test "an idle member is checked at intervals, which start again with each use or
   check = expect_check(edit names, "a", 15m)
   expect_rest(edit names, 15m, until: none)
   names.give_back(check, at(16m))
-  expect names.give_back(check, at(16m)) fails Refused { .. }
+  expect names.give_back(check, at(16m)) fails :loan(_)
   expect_rest(edit names, 16m, until: 26m)
 }
 
