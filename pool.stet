@@ -202,8 +202,7 @@ pub fn Pool.discard(edit self, take loan: Loan<T>) fails Refused<T> {
   claim if fails { identical(self, old self) } else { @has_settled(ticket, old self) }
   claim if succeeds {
     identical(@members.value_of(ticket.member_id), some(old loan.member))
-      and @expiry(ticket) is some(time)
-      and time <= @clock
+      and @awaits_retirement(ticket)
   }
 
   if @members.record_of_loan(loan.ticket) is none { fail :loan(loan) }
@@ -280,7 +279,7 @@ pub fn Pool.next(edit self, now: MonotonicTime) -> Action<T>? {
 
   // A member is only retired for a reason.
   claim if result is some(:retire(ticket, _)) {
-    @is_closed or ((old self).expiry(ticket) is some(time) and time <= @clock)
+    @is_closed or (old self).is_too_old(ticket, @clock)
   }
 
   // There's something to do exactly when `wake_time` said there would be.
@@ -365,8 +364,18 @@ fn earlier(a: MonotonicTime?, b: MonotonicTime?) -> MonotonicTime? {
 // The claims above are written in terms of these definitions, which are never compiled.
 
 // Whether a member is with a borrower or a checker, under this ticket.
-pub spec fn Pool.is_on_loan(self, ticket: Ticket) -> Bool {
+internal spec fn Pool.is_on_loan(self, ticket: Ticket) -> Bool {
   @members.status_of(ticket) is some(:lent | :checking)
+}
+
+internal spec fn Pool.has_used(self, ticket: Ticket) -> Bool { @members.is_spent(ticket) }
+
+internal spec fn Pool.is_too_old(self, ticket: Ticket, now: MonotonicTime) -> Bool {
+  @expiry(ticket) is some(time) and time <= now
+}
+
+internal spec fn Pool.awaits_retirement(self, ticket: Ticket) -> Bool {
+  @members.get(ticket.member_id)?.status == :idle and @is_too_old(ticket, @clock)
 }
 
 spec fn Pool.waiter(self, request: Request) -> Waiter? {

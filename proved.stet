@@ -1,0 +1,124 @@
+// Laws about whole histories of calls. This file is only here for its proofs, and the package's
+// users can't import it.
+
+import ./pool { Action, Loan, Pool, Request, Ticket }
+
+// Any call that changes a pool, with any arguments. `now` needn't even move forward.
+pub data Call { kind: Kind, now: MonotonicTime }
+
+pub type Kind =
+  | request(Duration)
+  | cancel(Request)
+  | opened(Ticket, Int)
+  | open_failed(Ticket)
+  | give_back(Loan<Int>)
+  | discard(Loan<Int>)
+  | lost(Ticket)
+  | retired(Ticket)
+  | close
+  | next
+
+// Once a loan has been given back, giving it back again is refused, whatever happens in between.
+pub fn is_repeat_refused(
+  edit books: Pool<Int>,
+  loan: Loan<Int>,
+  calls: [Call],
+  first_time: MonotonicTime,
+  second_time: MonotonicTime,
+) -> Bool {
+  claim result
+
+  books.give_back(loan, first_time) catch _ { return true }
+  for call in calls {
+    invariant books.has_used(loan.ticket)
+
+    _ = make(edit books, call) catch _ { continue }
+  }
+
+  books.give_back(loan, second_time) catch _ { return true }
+  false
+}
+
+// Until a borrower's loan is reported, its member isn't lent, checked or retired, and the loan
+// stays good.
+pub fn is_left_with_borrower(edit books: Pool<Int>, now: MonotonicTime, calls: [Call]) -> Bool {
+  claim result
+
+  some(:lend(_, loan)) = books.next(now) else return true
+  for call in calls {
+    invariant books.is_on_loan(loan.ticket)
+
+    if ends_loan(call.kind, loan.ticket) { return true }
+    action = make(edit books, call) catch _ { continue }
+    if action is some(given) and member_of(given) == loan.ticket.member_id { return false }
+  }
+
+  books.give_back(loan, now) catch _ { return false }
+  true
+}
+
+// If a member comes back too old, then the next thing that happens to it is its retirement.
+pub fn is_retired_when_old(
+  edit books: Pool<Int>,
+  loan: Loan<Int>,
+  now: MonotonicTime,
+  calls: [Call],
+) -> Bool {
+  claim if (old books).is_too_old(loan.ticket, now) { result }
+
+  spec was_too_old = books.is_too_old(loan.ticket, now)
+  books.give_back(loan, now) catch _ { return true }
+  for call in calls {
+    invariant if was_too_old { books.awaits_retirement(loan.ticket) }
+
+    action = make(edit books, call) catch _ { continue }
+    if action is some(given) and member_of(given) == loan.ticket.member_id {
+      return given is :retire(_, _)
+    }
+  }
+
+  true
+}
+
+fn make(edit books: Pool<Int>, call: Call) -> Action<Int>? {
+  claim every ticket: Ticket {
+    if (old books).has_used(ticket) { books.has_used(ticket) }
+  }
+
+  claim every ticket: Ticket {
+    if (old books).is_on_loan(ticket) and not ends_loan(call.kind, ticket) {
+      books.is_on_loan(ticket)
+    }
+  }
+
+  match call.kind {
+    :request(timeout) => _ = books.request(timeout, call.now)
+    :cancel(request) => _ = books.cancel(request)
+    :opened(ticket, member) => books.opened(ticket, member, call.now)
+    :open_failed(ticket) => books.open_failed(ticket, call.now)
+    :give_back(loan) => books.give_back(loan, call.now)
+    :discard(loan) => books.discard(loan)
+    :lost(ticket) => books.lost(ticket)
+    :retired(ticket) => books.retired(ticket)
+    :close => _ = books.close()
+    :next => return books.next(call.now)
+  }
+
+  none
+}
+
+fn ends_loan(kind: Kind, ticket: Ticket) -> Bool {
+  match kind {
+    :give_back(loan) | :discard(loan) => loan.ticket == ticket
+    :lost(reported) => reported == ticket
+    else => false
+  }
+}
+
+fn member_of(action: Action<Int>) -> Int? {
+  match action {
+    :open(ticket) | :retire(ticket, _) => ticket.member_id
+    :check(loan) | :lend(_, loan) => loan.ticket.member_id
+    :time_out(_) => none
+  }
+}
