@@ -1,0 +1,215 @@
+// Six clients share two connections to a pretend database.
+//
+// Clients call `with_connection`, and one task runs `look_after_pool` beside them. To pool
+// something of your own, start from this file and change `Connection` and `do_job`.
+import pool { Closed, Loan, Pool, Request, Settings, Ticket }
+import tasks
+
+port Database {
+  connect() within 1s -> connected(Int) | refused
+  query(session: Int, text: Str) within 1s -> done | broken
+  disconnect(session: Int) within 1s -> done
+}
+
+unique type Connection { session: Int }
+
+type Job = open(Ticket) | check(Loan<Connection>) | retire(Ticket, Connection)
+type Answer = served(Loan<Connection>) | turned_away
+type Trouble = no_connection | broken
+
+const changed = tasks.Notify.new()
+
+// Tasks share the pool through this port. Each method runs with no other task in between.
+shared port Connections = Desk {
+  request,
+  take_answer,
+  withdraw,
+  opened,
+  finish_loan,
+  lost,
+  retired,
+  close,
+  next_job,
+  time_to_wake,
+  is_done,
+}
+
+type Desk { books: Pool<Connection>, answers: Map<Request, Answer> = Map() }
+
+fn Desk.request(edit self, timeout: Duration) -> Request fails Closed {
+  changed.wake_all()
+  @books.request(timeout, Clock.monotonic())
+}
+
+fn Desk.take_answer(edit self, request: Request) -> Answer? { @answers.swap_remove(request) }
+
+// A client that stops waiting may have just been served, and then its loan has to go back.
+fn Desk.withdraw(edit self, request: Request) {
+  _ = @books.cancel(request)
+  if @take_answer(request) is some(:served(loan)) { @finish_loan(loan, works: true) }
+}
+
+fn Desk.opened(edit self, ticket: Ticket, take connection: Connection?) {
+  now = Clock.monotonic()
+  match take connection {
+    some(member) => @books.opened(ticket, member, now)
+    none => @books.open_failed(ticket, now)
+  } catch _ {
+    panic("each open is reported once")
+  }
+
+  changed.wake_all()
+}
+
+fn Desk.finish_loan(edit self, take loan: Loan<Connection>, works: Bool) {
+  {
+    if works { @books.give_back(loan, Clock.monotonic()) } else { @books.discard(loan) }
+  } catch _ {
+    panic("a loan that can't be copied comes back once")
+  }
+
+  changed.wake_all()
+}
+
+// The pool refuses this if the loan came back after all, and then there's nothing to do.
+fn Desk.lost(edit self, ticket: Ticket) {
+  @books.lost(ticket) catch _ { return }
+  changed.wake_all()
+}
+
+fn Desk.retired(edit self, ticket: Ticket) {
+  @books.retired(ticket) catch _ { panic("each retirement is reported once") }
+  changed.wake_all()
+}
+
+fn Desk.close(edit self) {
+  for request in @books.close() { @answers[request] = :turned_away }
+  changed.wake_all()
+}
+
+// Answers whoever can be answered, and returns the next job that takes time.
+fn Desk.next_job(edit self) -> Job? {
+  loop {
+    match try @books.next(Clock.monotonic()) {
+      :open(ticket) => return :open(ticket)
+      :check(loan) => return :check(loan)
+      :retire(ticket, connection) => return :retire(ticket, connection)
+      :lend(request, loan) => @answers[request] = :served(loan)
+      :time_out(request) => @answers[request] = :turned_away
+    }
+
+    changed.wake_all()
+  }
+}
+
+fn Desk.time_to_wake(self) -> Duration {
+  @books.wake_time().map(time => time - Clock.monotonic()) else forever
+}
+
+fn Desk.is_done(self) -> Bool { @books.is_closed and @books.size() == 0 }
+
+// Does the pool's jobs side by side, until it has been closed and is empty.
+fn look_after_pool() { tasks.workers(wait_for_job, do_job) }
+
+fn wait_for_job() -> tasks.Next<Job> {
+  while not tasks.is_canceled() and not Connections.is_done() {
+    if Connections.next_job() is some(job) { return :ok(job) }
+    _ = changed.wait(Connections.time_to_wake())
+  }
+
+  :done
+}
+
+fn do_job(take job: Job) {
+  match take job {
+    :open(ticket) => {
+      connection = if Database.connect() is :connected(session) {
+        some(Connection { session })
+      } else {
+        none
+      }
+
+      Connections.opened(ticket, connection)
+    }
+    :check(loan) => {
+      works = Database.query(loan.member.session, "ping") is :done
+      Connections.finish_loan(loan, works)
+    }
+    :retire(ticket, connection) => {
+      _ = Database.disconnect(connection.session)
+      Connections.retired(ticket)
+    }
+  }
+}
+
+// If a borrower panics, its connection is dropped, and this frees the connection's place.
+unique type Borrowing { ticket: Ticket } cleanup Connections.lost(ticket)
+
+// Calls `work` with a connection, which is used again only if `work` returns true.
+fn with_connection(timeout: Duration, work: fn(edit Connection) -> Bool) {
+  request = Connections.request(timeout)
+  :ok(:served(served)) = changed.wait_for_item(() => Connections.take_answer(request)) else {
+    Connections.withdraw(request)
+    fail Trouble.no_connection
+  }
+
+  var loan = served
+  _borrowing = Borrowing { ticket: loan.ticket }
+  works = work(edit loan.member)
+  Connections.finish_loan(loan, works)
+  if not works { fail Trouble.broken }
+}
+
+// Returns true if the client's query was made.
+fn run_client(number: Int) -> Bool {
+  with_connection(2s, (edit connection) => {
+    _ = tasks.sleep(10ms)
+    Database.query(connection.session, "client {number}") is :done
+  }) catch _ {
+    return false
+  }
+
+  true
+}
+
+// Runs the clients side by side, closes the pool, and returns how many of them were served.
+fn serve(clients: Int) -> Int {
+  (served, _) = tasks.all(() => {
+    outcomes = tasks.map_index(clients, run_client)
+    Connections.close()
+    outcomes.count(was_served => was_served)
+  }, look_after_pool)
+
+  served
+}
+
+fn new_desk(settings: Settings) -> Desk {
+  Desk { books: Pool.new(Random.below(1 << 62), settings) }
+}
+
+shared type PretendDatabase { sessions: Int = 0 }
+
+PretendDatabase is Database {
+  fn connect(edit self) -> Database.connect {
+    @sessions += 1
+    Console.print("connection {@sessions} opens")
+    :connected(@sessions)
+  }
+
+  fn query(self, session: Int, text: Str) -> Database.query {
+    Console.print("connection {session} serves {text}")
+    :done
+  }
+
+  fn disconnect(self, session: Int) -> Database.disconnect {
+    Console.print("connection {session} closes")
+    :done
+  }
+}
+
+fn main() {
+  with Database = PretendDatabase {},
+      Connections = new_desk(Settings { capacity: 2, max_age: 30m }) {
+    Console.print("{serve(6)} clients were served")
+  }
+}

@@ -1,0 +1,80 @@
+import sim
+import system { FakeLog, FakeStdout }
+
+test "the demo serves six clients with two connections" {
+  var stdout = FakeStdout.new()
+  with Console = edit stdout, Log = FakeLog.new() { main() }
+  lines = stdout.out.utf8_lossy()
+  expect lines.count("opens") == 2 and lines.count("closes") == 2
+  expect lines.ends_with("6 clients were served\n")
+}
+
+// Watches the borrowers, so it sees what they really hold whatever the network loses.
+shared port Watch = Holders { enter, leave, visits }
+
+type Holders { sessions: Set<Int> = Set(), count: Int = 0 }
+
+fn Holders.enter(edit self, session: Int) {
+  expect @sessions.add(session)
+  expect @sessions.size <= 2
+  @count += 1
+}
+
+fn Holders.leave(edit self, session: Int) { @sessions.swap_remove(session) }
+
+fn Holders.visits(self) -> Int { @count }
+
+const brisk = Settings { capacity: 2, max_age: 300ms, check_after: 20ms }
+
+with Database = PretendDatabase {},
+  Watch = Holders {},
+  Console = FakeStdout.new(),
+  Log = FakeLog.new()
+
+fn visit(timeout: Duration) {
+  with_connection(timeout, (edit connection) => {
+    Watch.enter(connection.session)
+    _ = tasks.sleep(30ms)
+    works = Database.query(connection.session, "work") is :done
+    Watch.leave(connection.session)
+    works
+  })
+}
+
+// Runs `clients` beside the pool's task, and expects the pool to end up empty.
+fn with_pool(clients: fn()) {
+  _ = tasks.all(() => {
+    clients()
+    Connections.close()
+  }, look_after_pool)
+
+  expect Connections.is_done()
+}
+
+test "clients that run at once never share a connection, whatever fails or is canceled"
+    with Connections = new_desk(brisk) {
+  simulate(() => with_pool(() => tasks.each_index(5, n => {
+    for round in 0..3 {
+      // Some clients are canceled before their own deadline, and others time out.
+      _ = tasks.within((n + 1) * 25ms, () => visit(round * 50ms) catch _ {})
+      _ = tasks.sleep(round * 100ms)
+    }
+  })))
+}
+
+test "patient clients are all served, as connections age and are replaced"
+    with Connections = new_desk(brisk) {
+  with_pool(() => tasks.each_index(100, _ => visit(1m) catch e { panic("a client wasn't served") }))
+  expect Watch.visits() == 100 and Database.sessions >= 10
+}
+
+test "a client that panics doesn't use up the pool" with Connections = new_desk(brisk) {
+  sim.allow_panics(3)
+  with_pool(() => {
+    for _ in 0..3 {
+      tasks.isolated(() => with_connection(1s, _ => panic("a bug in a client"))) catch _ {}
+    }
+
+    expect run_client(0)
+  })
+}
