@@ -26,10 +26,10 @@ fn Holders.visits(self) -> Int { @count }
 
 const brisk = Settings { capacity: 2, max_age: 300ms, check_after: 20ms }
 
-with Database = PretendDatabase {},
-  Watch = Holders {},
-  Console = FakeStdout.new(),
-  Log = FakeLog.new()
+with Console = FakeStdout.new(),
+  Log = FakeLog.new(),
+  Database = PretendDatabase {},
+  Watch = Holders {}
 
 fn visit(timeout: Duration) {
   with_connection(timeout, (edit connection) => {
@@ -77,4 +77,16 @@ test "a client that panics doesn't use up the pool" with Connections = new_desk(
 
     expect run_client(0)
   })
+}
+
+test "a refused open is tried again, and a broken connection is replaced"
+    with Connections = new_desk(brisk) {
+  Database.connect.answer_next(:refused)
+  Database.query.answer_next(:broken)
+  with_pool(() => {
+    expect visit(1s) fails :broken
+    expect run_client(0)
+  })
+
+  expect Database.connect.calls.size == 3 and Database.disconnect.calls.size == 2
 }
