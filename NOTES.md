@@ -15,3 +15,19 @@
 4. Nobody jumps the queue: waiters are served in arrival order, unless they cancel or time out.
 5. A member past its maximum age is never lent, and one on loan is retired when it comes back.
 6. Nobody is forgotten: the pool asks to be woken as soon as it has something to do, and no sooner.
+
+## Other rules
+- A time that's earlier than one already reported counts as that later one. So one time from the far
+  future ages every member and times out every waiter.
+- A timeout of 0 gets an idle member or times out at once, but starts an open if there's room. A
+  negative one just times out.
+- Of the idle members, the one whose check or expiry is furthest off is lent. That's usually the one
+  that was used last.
+- A member whose check is due isn't lent until it passes, except to a request that arrived before the
+  check fell due. Being opened or given back counts as passing.
+- One member is opened for each waiter, room permitting. A member that's being checked isn't counted
+  on, so a slow check can lead to another open.
+- An open that's under way isn't called off when its waiter leaves. The member becomes idle.
+- An open that fails during a pause doesn't lengthen it, and any success ends it. Pauses have no
+  jitter, and a failed check or a discarded member doesn't cause one.
+- A member that's discarded or too old counts as idle until `next` retires it.
