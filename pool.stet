@@ -5,6 +5,9 @@
 
 pub module
 
+// A pool is usually shared, and a panic in shared state ends the whole program.
+must only panic explicitly
+
 import ./line { Line, Waiter }
 import ./retry { Retry }
 import ./roster { Roster }
@@ -80,6 +83,9 @@ pub unique type Pool<T: Owned> {
 
   // Time never runs backward, and nothing extends the life of a member that has been opened.
   claim every pub method { @clock >= old @clock }
+  claim every pub method except [request, opened, open_failed, give_back, next] {
+    @clock == old @clock
+  }
   claim every number: Int {
     if @waiters.get(number) is some(waiter) { waiter.arrived_at <= @clock }
   }
@@ -92,7 +98,8 @@ pub unique type Pool<T: Owned> {
     }
   }
 
-  // A ticket that has been used never becomes good again.
+  // Only this pool's tickets are good, and one that has been used never becomes good again.
+  claim @members.pool_id == @id
   claim every pub method {
     every ticket: Ticket {
       if (old self).members.is_spent(ticket) { @members.is_spent(ticket) }
@@ -155,7 +162,8 @@ pub fn Pool.opened(edit self, ticket: Ticket, take member: T, now: MonotonicTime
   claim if fails { identical(self, old self) } else { @has_settled(ticket, old self) }
   claim if succeeds {
     identical(@members.value_of(ticket.member_id), some(old member))
-      and @expiry(ticket) == max(old @clock, now) + @settings.max_age
+      and @clock == max(old @clock, now)
+      and @expiry(ticket) == @clock + @settings.max_age
   }
 
   if @members.status_of(ticket) is not some(:opening) { fail :member(member) }
@@ -169,7 +177,9 @@ pub fn Pool.opened(edit self, ticket: Ticket, take member: T, now: MonotonicTime
 pub fn Pool.open_failed(edit self, ticket: Ticket, now: MonotonicTime) fails Refused<T> {
   claim fails == ((old self).members.status_of(ticket) != :opening)
   claim if fails { identical(self, old self) } else { @has_settled(ticket, old self) }
-  claim if succeeds { @members.get(ticket.member_id) is none }
+  claim if succeeds {
+    @members.get(ticket.member_id) is none and @clock == max(old @clock, now)
+  }
 
   if @members.status_of(ticket) is not some(:opening) { fail :ticket(ticket) }
   @clock = max(@clock, now)
@@ -186,7 +196,7 @@ pub fn Pool.give_back(edit self, take loan: Loan<T>, now: MonotonicTime) fails R
   claim if succeeds {
     identical(@members.value_of(ticket.member_id), some(old loan.member))
       and @expiry(ticket) == (old self).expiry(ticket)
-      and @clock >= now
+      and @clock == max(old @clock, now)
   }
 
   record = @members.record_of_loan(loan.ticket) else fail :loan(loan)

@@ -28,7 +28,7 @@ pub data Record {
 pub fn Record.due_at(self) -> MonotonicTime { min(@expires_at, @check_at) }
 
 pub type Roster<T: Owned> {
-  pool_id: Int,
+  pub readonly pool_id: Int,
   records: Map<Int, Record> = Map(),  // The keys are member ids, which are never used again.
   idle: SortedMap<(MonotonicTime, Int), T> = SortedMap.new(),  // The keys are (due_at, member id).
   next_id: Int = 0,
@@ -61,6 +61,8 @@ pub fn Roster.get(self, id: Int) -> Record? { try @records.get(id) }
 
 // Returns what a ticket is for, or none if it has been used or is another pool's.
 pub fn Roster.status_of(self, ticket: Ticket) -> Status? {
+  claim if ticket.pool_id != @pool_id or @is_spent(ticket) { result is none }
+
   record = try @records.get(ticket.member_id)
   is_current = ticket.pool_id == @pool_id and ticket.turn == record.turn
   if is_current and record.status is not :idle { record.status } else { none }
@@ -126,7 +128,8 @@ pub fn Roster.take_in(
 
   edit record = @records[id]
   if record.status is :opening { @opening -= 1 }
-  record = Record { status: :idle, turn: record.turn + 1, expires_at, check_at }
+  turn = record.turn.checked_add(1) else panic("no member is lent 2^63 times")
+  record = Record { status: :idle, turn, expires_at, check_at }
   _ = @idle.put((record.due_at(), id), member)
 }
 
