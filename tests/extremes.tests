@@ -1,0 +1,22 @@
+import pool { Pool, Settings }
+import ./helpers { at, borrow_new, expect_rest }
+
+const longest = Duration.from_seconds(Int.max_value())
+
+test "the longest durations and the largest capacity don't overflow" {
+  settings = Settings { capacity: Int.max_value(), max_age: longest, check_after: longest }
+  var names = Pool<Text>.new(1, settings)
+  names.give_back(borrow_new(edit names, "a", 0s), at(0s))
+  expect names.next(at(forever)) is none
+  expect names.wake_time() == MonotonicTime.distant_future()
+}
+
+test "at the end of time, a waiter times out and the pool comes to rest" {
+  end = MonotonicTime.distant_future()
+  var names = Pool<Text>.new(1, Settings { capacity: 1, max_age: 1h })
+  names.give_back(borrow_new(edit names, "a", 0s), at(0s))
+  request = names.request(longest, end)
+  expect names.next(end) is some(:retire(_, _))
+  expect names.next(end) is some(:time_out(late)) and late == request
+  expect_rest(edit names, 0s, until: none)
+}
