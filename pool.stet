@@ -159,6 +159,7 @@ pub fn Pool.cancel(edit self, request: Request) -> Bool {
 // Reports that an `:open` succeeded.
 pub fn Pool.opened(edit self, ticket: Ticket, take member: T, now: MonotonicTime) fails Refused<T> {
   claim fails == ((old self).members.status_of(ticket) != :opening)
+  claim if fails { fails :member(returned) and identical(returned, old member) }
   claim if fails { identical(self, old self) } else { @has_settled(ticket, old self) }
   claim if succeeds {
     identical(@members.value_of(ticket.member_id), some(old member))
@@ -176,6 +177,7 @@ pub fn Pool.opened(edit self, ticket: Ticket, take member: T, now: MonotonicTime
 // it's tried again after a pause if any of them are left.
 pub fn Pool.open_failed(edit self, ticket: Ticket, now: MonotonicTime) fails Refused<T> {
   claim fails == ((old self).members.status_of(ticket) != :opening)
+  claim if fails { fails :ticket(returned) and returned == ticket }
   claim if fails { identical(self, old self) } else { @has_settled(ticket, old self) }
   claim if succeeds {
     @members.get(ticket.member_id) is none and @clock == max(old @clock, now)
@@ -192,6 +194,7 @@ pub fn Pool.give_back(edit self, take loan: Loan<T>, now: MonotonicTime) fails R
   spec ticket = old loan.ticket
 
   claim fails == not (old self).is_on_loan(ticket)
+  claim if fails { fails :loan(returned) and identical(returned, old loan) }
   claim if fails { identical(self, old self) } else { @has_settled(ticket, old self) }
   claim if succeeds {
     identical(@members.value_of(ticket.member_id), some(old loan.member))
@@ -209,6 +212,7 @@ pub fn Pool.discard(edit self, take loan: Loan<T>) fails Refused<T> {
   spec ticket = old loan.ticket
 
   claim fails == not (old self).is_on_loan(ticket)
+  claim if fails { fails :loan(returned) and identical(returned, old loan) }
   claim if fails { identical(self, old self) } else { @has_settled(ticket, old self) }
   claim if succeeds {
     identical(@members.value_of(ticket.member_id), some(old loan.member))
@@ -223,6 +227,7 @@ pub fn Pool.discard(edit self, take loan: Loan<T>) fails Refused<T> {
 // dropped it. Its place is free at once.
 pub fn Pool.lost(edit self, ticket: Ticket) fails Refused<T> {
   claim fails == not (old self).is_on_loan(ticket)
+  claim if fails { fails :ticket(returned) and returned == ticket }
   claim if fails { identical(self, old self) } else { @has_settled(ticket, old self) }
   claim if succeeds { @members.get(ticket.member_id) is none }
 
@@ -233,6 +238,7 @@ pub fn Pool.lost(edit self, ticket: Ticket) fails Refused<T> {
 // Reports that a `:retire` is done, which makes room for another member.
 pub fn Pool.retired(edit self, ticket: Ticket) fails Refused<T> {
   claim fails == ((old self).members.status_of(ticket) != :closing)
+  claim if fails { fails :ticket(returned) and returned == ticket }
   claim if fails { identical(self, old self) } else { @has_settled(ticket, old self) }
   claim if succeeds { @members.get(ticket.member_id) is none }
 

@@ -37,6 +37,21 @@ test "a ticket is only good for its own kind of report" {
   expect names.size() == 2
 }
 
+test "every refusal hands back the loan, member or ticket that was passed" {
+  var ours = new_pool(1, id: 1), theirs = new_pool(1, id: 2)
+  held = borrow_new(edit ours, "a", 0s)
+  ours.give_back(held, at(0s))
+  loan = if each(false, true) { held } else { borrow_new(edit theirs, "b", 0s) }
+  ticket = loan.ticket
+
+  expect ours.give_back(loan, at(0s)) fails :loan(back) and back == loan
+  expect ours.discard(loan) fails :loan(back) and back == loan
+  expect ours.opened(ticket, "c", at(0s)) fails :member("c")
+  expect ours.open_failed(ticket, at(0s)) fails :ticket(back) and back == ticket
+  expect ours.lost(ticket) fails :ticket(back) and back == ticket
+  expect ours.retired(ticket) fails :ticket(back) and back == ticket
+}
+
 unique type Socket { number: Int }
 
 test "a member that can't be copied is pooled, and is handed back if it's refused" {
@@ -52,6 +67,24 @@ test "a member that can't be copied is pooled, and is handed back if it's refuse
 
   expect handed_back == 4
   expect sockets.next(at(0s)) is some(:lend(_, loan)) and loan.member.number == 3
+}
+
+test "a loan that can't be copied survives a refusal, and can go back to its own pool" {
+  settings = Settings { capacity: 1, max_age: 1h }
+  var ours = Pool<Socket>.new(1, settings), theirs = Pool<Socket>.new(2, settings)
+  _ = ours.request(1m, at(0s))
+  some(:open(ticket)) = ours.next(at(0s)) else panic("expected an open")
+  ours.opened(ticket, Socket { number: 3 }, at(0s))
+  some(:lend(_, loan)) = ours.next(at(0s)) else panic("expected a loan")
+
+  {
+    if each(false, true) { theirs.give_back(loan, at(0s)) } else { theirs.discard(loan) }
+  } catch e {
+    :loan(back) = take e else panic("expected the loan back")
+    ours.give_back(back, at(0s))
+  }
+
+  expect ours.next(at(1h)) is some(:retire(_, socket)) and socket.number == 3
 }
 
 fn report_twice(edit names: Pool<Text>, loan: pool.Loan<Text>) {
