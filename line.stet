@@ -51,7 +51,9 @@ pub fn Line.leave(edit self, number: Int) -> Bool {
 // Empties the line, and returns the waiters' numbers in order of arrival.
 pub fn Line.dismiss_all(edit self) -> List<Int> {
   claim @next_number == old @next_number
-  claim every number: Int { @get(number) is none }
+  claim @size() == 0 and every number: Int { @get(number) is none }
+  claim every number: Int { result.has(number) == ((old self).get(number) is not none) }
+  claim every i in 1..result.size { result[i - 1] < result[i] }
 
   numbers = @by_arrival.keys()
   self = Line { next_number: @next_number }

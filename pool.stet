@@ -98,6 +98,12 @@ pub unique type Pool<T: Owned> {
     }
   }
 
+  // Only `close` closes a pool, nothing reopens it, and nobody waits for a closed one.
+  claim every pub method except [close] { @is_closed == old @is_closed }
+  claim if @is_closed {
+    @waiting() == 0 and every number: Int { @waiters.get(number) is none }
+  }
+
   // Only this pool's tickets are good, and one that has been used never becomes good again.
   claim @members.pool_id == @id
   claim every pub method {
@@ -109,6 +115,8 @@ pub unique type Pool<T: Owned> {
 // Returns an empty pool. It tells its own loans from other pools' by `id`, so give each pool a
 // different one, such as `Random.below(1 << 62)`.
 pub fn Pool.new(id: Int, settings: Settings) -> Pool<T> {
+  claim result.id == id and result.settings == settings and not result.is_closed
+
   retry = Retry.new(settings.first_retry_pause, settings.longest_retry_pause)
   Pool { id, settings, members: Roster.new(id), retry }
 }
@@ -250,6 +258,14 @@ pub fn Pool.retired(edit self, ticket: Ticket) fails Refused<T> {
 // can be turned away. Members are retired as they come in, so keep going until `size` is 0.
 pub fn Pool.close(edit self) -> List<Request> {
   claim identical(@members, old @members)
+  claim @is_closed
+
+  // Everyone who was waiting is returned once, in arrival order, and nobody else is.
+  claim every request: Request {
+    result.has(request) == ((old self).waiter(request) is not none)
+  }
+
+  claim every i in 1..result.size { result[i - 1].number < result[i].number }
 
   @is_closed = true
   @waiters.dismiss_all().map(number => Request { pool_id: @id, number })
@@ -297,6 +313,9 @@ pub fn Pool.next(edit self, now: MonotonicTime) -> Action<T>? {
   claim if result is some(:retire(ticket, _)) {
     @is_closed or (old self).is_too_old(ticket, @clock)
   }
+
+  // A closed pool does nothing but retire its members.
+  claim if @is_closed { result is none | some(:retire(_, _)) }
 
   // There's something to do exactly when `wake_time` said there would be.
   claim (result is not none) == ((old self).wake_time() is some(time) and time <= @clock)

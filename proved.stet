@@ -91,6 +91,16 @@ fn make(edit books: Pool<Int>, call: Call) -> Action<Int>? {
     }
   }
 
+  claim every ticket: Ticket {
+    if (old books).awaits_retirement(ticket) {
+      if succeeds and result is some(action) and member_of(action) == ticket.member_id {
+        action is :retire(_, _)
+      } else {
+        books.awaits_retirement(ticket)
+      }
+    }
+  }
+
   match call.kind {
     :request(timeout) => _ = books.request(timeout, call.now)
     :cancel(request) => _ = books.cancel(request)

@@ -68,6 +68,21 @@ test "patient clients are all served, as connections age and are replaced"
   expect Watch.visits() == 100 and Database.sessions >= 10
 }
 
+test "closing the pool turns away the clients that are waiting, without delay"
+    with Connections = new_desk(brisk) {
+  start = Clock.monotonic()
+
+  // Two clients hold the connections from the start, for 30ms.
+  with_pool(() => tasks.each_index(6, n => if n < 5 {
+    visit(1m) catch _ { expect Clock.monotonic() - start < 30ms }
+  } else {
+    _ = tasks.sleep(10ms)
+    Connections.close()
+  }))
+
+  expect Watch.visits() == 2
+}
+
 test "a client that panics doesn't use up the pool" with Connections = new_desk(brisk) {
   sim.allow_panics(3)
   with_pool(() => {

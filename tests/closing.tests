@@ -11,6 +11,17 @@ test "closing turns away those who are waiting, and those who come later" {
   expect_rest(edit names, 0s, until: none)
 }
 
+test "closing leaves out those who were served or canceled, but not those who are just late" {
+  var names = new_pool(1)
+  _ = borrow_new(edit names, "a", 0s)
+  late = names.request(1s, at(0s))
+  canceled = names.request(1m, at(0s))
+  patient = names.request(1m, at(5s))
+  expect names.cancel(canceled)
+  expect names.close() == [late, patient]
+  expect not names.cancel(late) and not names.cancel(patient)
+}
+
 test "a closed pool retires its idle members at once, and the others as they come in" {
   var names = new_pool(3)
   idle = borrow_new(edit names, "idle", 0s)
