@@ -104,6 +104,14 @@ pub unique type Pool<T: Owned> {
     @waiting() == 0 and every number: Int { @waiters.get(number) is none }
   }
 
+  // A request that has been given out stays used, and once it has left the line it never returns.
+  claim every pub method {
+    every request: Request {
+      (if (old self).has_issued(request) { @has_issued(request) })
+        and (if (old self).is_done_with(request) { @is_done_with(request) })
+    }
+  }
+
   // Only this pool's tickets are good, and one that has been used never becomes good again.
   claim @members.pool_id == @id
   claim every pub method {
@@ -136,6 +144,9 @@ pub fn Pool.request(edit self, timeout: Duration, now: MonotonicTime) -> Request
   claim identical(@members, old @members)
   claim fails == old @is_closed
   claim if fails { identical(self, old self) } else { @clock == max(old @clock, now) }
+
+  // No request is given out twice.
+  claim if succeeds { not (old self).has_issued(result) and @has_issued(result) }
 
   // A new request goes behind everyone who is waiting.
   claim if succeeds {
@@ -404,6 +415,17 @@ internal spec fn Pool.is_on_loan(self, ticket: Ticket) -> Bool {
 }
 
 internal spec fn Pool.has_used(self, ticket: Ticket) -> Bool { @members.is_spent(ticket) }
+
+internal spec fn Pool.has_issued(self, request: Request) -> Bool {
+  request.pool_id == @id and request.number < @waiters.next_number
+}
+
+internal spec fn Pool.is_waiting(self, request: Request) -> Bool { @waiter(request) is not none }
+
+// Whether a request has been served, timed out, canceled or turned away.
+internal spec fn Pool.is_done_with(self, request: Request) -> Bool {
+  @has_issued(request) and not @is_waiting(request)
+}
 
 internal spec fn Pool.is_too_old(self, ticket: Ticket, now: MonotonicTime) -> Bool {
   @expiry(ticket) is some(time) and time <= now

@@ -80,6 +80,42 @@ pub fn is_retired_when_old(
   true
 }
 
+// A later request never equals an earlier one, so canceling the earlier one leaves it in line.
+pub fn is_later_request_safe(
+  edit books: Pool<Int>,
+  timeouts: (Duration, Duration),
+  times: (MonotonicTime, MonotonicTime),
+  calls: [Call],
+) -> Bool {
+  claim result
+
+  earlier = books.request(timeouts.0, times.0) catch _ { return true }
+  for call in calls {
+    invariant books.has_issued(earlier)
+
+    _ = make(edit books, call) catch _ { continue }
+  }
+
+  later = books.request(timeouts.1, times.1) catch _ { return true }
+  _ = books.cancel(earlier)
+  later != earlier and books.cancel(later)
+}
+
+// Once a request has been answered, it's never answered again, and canceling it does nothing.
+pub fn is_answered_once(edit books: Pool<Int>, now: MonotonicTime, calls: [Call]) -> Bool {
+  claim result
+
+  request = request_of(books.next(now)) else return true
+  for call in calls {
+    invariant books.is_done_with(request)
+
+    action = make(edit books, call) catch _ { continue }
+    if request_of(action) == request { return false }
+  }
+
+  not books.cancel(request) and not books.close().has(request)
+}
+
 fn make(edit books: Pool<Int>, call: Call) -> Action<Int>? {
   claim every ticket: Ticket {
     if (old books).has_used(ticket) { books.has_used(ticket) }
@@ -98,6 +134,16 @@ fn make(edit books: Pool<Int>, call: Call) -> Action<Int>? {
       } else {
         books.awaits_retirement(ticket)
       }
+    }
+  }
+
+  claim every request: Request {
+    if (old books).has_issued(request) { books.has_issued(request) }
+  }
+
+  claim every request: Request {
+    if (old books).is_done_with(request) {
+      books.is_done_with(request) and (fails or request_of(result) != request)
     }
   }
 
@@ -131,4 +177,8 @@ fn member_of(action: Action<Int>) -> Int? {
     :check(loan) | :lend(_, loan) => loan.ticket.member_id
     :time_out(_) => none
   }
+}
+
+fn request_of(action: Action<Int>?) -> Request? {
+  if action is some(:lend(request, _) | :time_out(request)) { request } else { none }
 }

@@ -39,6 +39,23 @@ test "waiters are served in arrival order, unless they cancel or time out" {
   expect not names.cancel(late) and not names.cancel(second)
 }
 
+test "canceling a request that's over doesn't remove a later waiter" {
+  var names = new_pool(1)
+  over = names.request(1s, at(0s))
+  match each(0..3) {
+    0 => expect names.cancel(over)
+    1 => expect_time_out(edit names, over, 2s)
+    else => {
+      names.opened(expect_open(edit names, 0s), "a", at(0s))
+      _ = expect_loan(edit names, over, 0s)
+    }
+  }
+
+  later = names.request(1m, at(2s))
+  expect later != over and not names.cancel(over)
+  expect names.close() == [later]
+}
+
 test "a request with no time to wait starts an open, and a later one gets that member" {
   var names = new_pool(1)
   early = names.request(0s, at(0s))
