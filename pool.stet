@@ -73,12 +73,18 @@ pub unique type Pool<T: Owned> {
   clock: MonotonicTime = MonotonicTime.distant_past(),
 }
   // Capacity is never exceeded, and a member is counted until it's reported to be gone.
-  claim @members.size() <= @settings.capacity
+  claim @size() <= @settings.capacity
   claim every pub method { @settings == old @settings }
   claim every pub method except [open_failed, lost, retired] {
     every id: Int {
       if (old self).members.get(id) is not none { @members.get(id) is not none }
     }
+  }
+
+  // `size` and `waiting` are exact: they start at 0, and only these methods say that they change.
+  claim every pub method except [next, open_failed, lost, retired] { @size() == (old self).size() }
+  claim every pub method except [request, cancel, close, next] {
+    @waiting() == (old self).waiting()
   }
 
   // Time never runs backward, and nothing extends the life of a member that has been opened.
@@ -124,6 +130,7 @@ pub unique type Pool<T: Owned> {
 // different one, such as `Random.below(1 << 62)`.
 pub fn Pool.new(id: Int, settings: Settings) -> Pool<T> {
   claim result.id == id and result.settings == settings and not result.is_closed
+  claim result.size() == 0 and result.waiting() == 0
 
   retry = Retry.new(settings.first_retry_pause, settings.longest_retry_pause)
   Pool { id, settings, members: Roster.new(id), retry }
@@ -143,6 +150,7 @@ pub fn Pool.waiting(self) -> Size { @waiters.size() }
 pub fn Pool.request(edit self, timeout: Duration, now: MonotonicTime) -> Request fails Closed {
   claim identical(@members, old @members)
   claim fails == old @is_closed
+  claim if succeeds { @waiting() == (old self).waiting() + 1 }
   claim if fails { identical(self, old self) } else { @clock == max(old @clock, now) }
 
   // No request is given out twice.
@@ -168,6 +176,7 @@ pub fn Pool.request(edit self, timeout: Duration, now: MonotonicTime) -> Request
 pub fn Pool.cancel(edit self, request: Request) -> Bool {
   claim identical(@members, old @members)
   claim result == ((old self).waiter(request) is not none) and @waiter(request) is none
+  claim @waiting() == (old self).waiting() - Int(result)
   claim every other: Request {
     other == request or @waiter(other) == (old self).waiter(other)
   }
@@ -199,7 +208,7 @@ pub fn Pool.open_failed(edit self, ticket: Ticket, now: MonotonicTime) fails Ref
   claim if fails { fails :ticket(returned) and returned == ticket }
   claim if fails { identical(self, old self) } else { @has_settled(ticket, old self) }
   claim if succeeds {
-    @members.get(ticket.member_id) is none and @clock == max(old @clock, now)
+    @has_freed_place(ticket, old self) and @clock == max(old @clock, now)
   }
 
   if @members.status_of(ticket) is not some(:opening) { fail :ticket(ticket) }
@@ -248,7 +257,7 @@ pub fn Pool.lost(edit self, ticket: Ticket) fails Refused<T> {
   claim fails == not (old self).is_on_loan(ticket)
   claim if fails { fails :ticket(returned) and returned == ticket }
   claim if fails { identical(self, old self) } else { @has_settled(ticket, old self) }
-  claim if succeeds { @members.get(ticket.member_id) is none }
+  claim if succeeds { @has_freed_place(ticket, old self) }
 
   if @members.record_of_loan(ticket) is none { fail :ticket(ticket) }
   @members.remove(ticket.member_id)
@@ -259,7 +268,7 @@ pub fn Pool.retired(edit self, ticket: Ticket) fails Refused<T> {
   claim fails == ((old self).members.status_of(ticket) != :closing)
   claim if fails { fails :ticket(returned) and returned == ticket }
   claim if fails { identical(self, old self) } else { @has_settled(ticket, old self) }
-  claim if succeeds { @members.get(ticket.member_id) is none }
+  claim if succeeds { @has_freed_place(ticket, old self) }
 
   if @members.status_of(ticket) is not some(:closing) { fail :ticket(ticket) }
   @members.remove(ticket.member_id)
@@ -286,6 +295,8 @@ pub fn Pool.close(edit self) -> List<Request> {
 // It's decided for `now`, so act on it straight away.
 pub fn Pool.next(edit self, now: MonotonicTime) -> Action<T>? {
   claim @clock == max(old @clock, now)
+  claim @size() == (old self).size() + Int(result is some(:open(_)))
+  claim @waiting() == (old self).waiting() - Int(result is some(:lend(_, _) | :time_out(_)))
 
   // Only an idle member is handed out, and the books then say who has it.
   claim match result {
@@ -464,6 +475,11 @@ spec fn Pool.has_settled(self, ticket: Ticket, before: Pool<T>) -> Bool {
   @members.is_spent(ticket)
     and @members.differs_only_in(ticket.member_id, before.members)
     and identical(@waiters, before.waiters)
+}
+
+// Whether a ticket's member is gone, and has left room for just one other.
+spec fn Pool.has_freed_place(self, ticket: Ticket, before: Pool<T>) -> Bool {
+  @members.get(ticket.member_id) is none and @size() == before.size() - 1
 }
 
 // Whether one member has gone from idle to `status`, and the pool has parted with its value.

@@ -124,6 +124,7 @@ fn make(edit books: Pool<Int>, call: Call) -> Action<Int>? {
   claim every ticket: Ticket {
     if (old books).is_on_loan(ticket) and not ends_loan(call.kind, ticket) {
       books.is_on_loan(ticket)
+        and not (succeeds and result is some(action) and member_of(action) == ticket.member_id)
     }
   }
 
