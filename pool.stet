@@ -104,6 +104,12 @@ pub unique type Pool<T: Owned> {
     }
   }
 
+  // Only a failed open holds opening back, and never for more than the longest pause.
+  claim every pub method except [opened, open_failed] { @retry == old @retry }
+  claim @retry.first_pause == @settings.first_retry_pause
+  claim @retry.longest_pause == @settings.longest_retry_pause
+  claim @retry.paused_until <= @clock + @settings.longest_retry_pause
+
   // Only `close` closes a pool, nothing reopens it, and nobody waits for a closed one.
   claim every pub method except [close] { @is_closed == old @is_closed }
   claim if @is_closed {
@@ -130,7 +136,7 @@ pub unique type Pool<T: Owned> {
 // different one, such as `Random.below(1 << 62)`.
 pub fn Pool.new(id: Int, settings: Settings) -> Pool<T> {
   claim result.id == id and result.settings == settings and not result.is_closed
-  claim result.size() == 0 and result.waiting() == 0
+  claim result.size() == 0 and result.waiting() == 0 and not result.are_opens_failing()
 
   retry = Retry.new(settings.first_retry_pause, settings.longest_retry_pause)
   Pool { id, settings, members: Roster.new(id), retry }
@@ -158,7 +164,7 @@ pub fn Pool.request(edit self, timeout: Duration, now: MonotonicTime) -> Request
 
   // A new request goes behind everyone who is waiting.
   claim if succeeds {
-    @waiter(result)?.deadline == @clock + timeout
+    @waiter(result) == Waiter { arrived_at: @clock, deadline: @clock + timeout }
       and @waiters.differs_only_in(result.number, old @waiters)
       and every other: Int {
         if (old self).waiters.get(other) is not none { other < result.number }
@@ -193,6 +199,8 @@ pub fn Pool.opened(edit self, ticket: Ticket, take member: T, now: MonotonicTime
     identical(@members.value_of(ticket.member_id), some(old member))
       and @clock == max(old @clock, now)
       and @expiry(ticket) == @clock + @settings.max_age
+      and @check_time(ticket) == @clock + @settings.check_after
+      and not @are_opens_failing()
   }
 
   if @members.status_of(ticket) is not some(:opening) { fail :member(member) }
@@ -227,6 +235,7 @@ pub fn Pool.give_back(edit self, take loan: Loan<T>, now: MonotonicTime) fails R
   claim if succeeds {
     identical(@members.value_of(ticket.member_id), some(old loan.member))
       and @expiry(ticket) == (old self).expiry(ticket)
+      and @check_time(ticket) == @clock + @settings.check_after
       and @clock == max(old @clock, now)
   }
 
@@ -336,6 +345,34 @@ pub fn Pool.next(edit self, now: MonotonicTime) -> Action<T>? {
     @is_closed or (old self).is_too_old(ticket, @clock)
   }
 
+  // A member is only checked when that's due, and isn't lent unchecked to a request made since.
+  claim if result is some(:check(loan)) {
+    (old self).check_time(loan.ticket) is some(time) and time <= @clock
+  }
+
+  claim if result is some(:lend(request, loan)) {
+    (old self).waiter(request) is some(waiter)
+      and (old self).check_time(loan.ticket) is some(time)
+      and waiter.arrived_at < time
+  }
+
+  // A member is opened only when one is owed, and the pool never rests while one is.
+  claim if result is some(:open(_)) { (old self).owes_open(@clock) }
+  claim if result is none { not @owes_open(@clock) }
+
+  // At its very deadline, a waiter only times out if there's nothing to lend or to open.
+  claim if result is some(:time_out(request)) and (old self).waiter(request)?.deadline == @clock {
+    @has_no_idle_member() and not (old self).owes_open(@clock)
+  }
+
+  // Nobody is left beside an empty place with nothing on its way, except in a pause after a
+  // failure.
+  claim if result is none and @size() < @settings.capacity and @count(:opening) == 0 {
+    every request: Request {
+      if @is_waiting(request) { @are_opens_failing() and @clock < @retry.paused_until }
+    }
+  }
+
   // A closed pool does nothing but retire its members.
   claim if @is_closed { result is none | some(:retire(_, _)) }
 
@@ -438,6 +475,33 @@ internal spec fn Pool.is_done_with(self, request: Request) -> Bool {
   @has_issued(request) and not @is_waiting(request)
 }
 
+// Whether an open has failed, and none has succeeded since.
+internal spec fn Pool.are_opens_failing(self) -> Bool { @retry.pauses > 0 }
+
+// Whether there's room, and a waiter that nothing is being opened for. After a failure, opens wait
+// for the pause to end, and go one at a time.
+spec fn Pool.owes_open(self, now: MonotonicTime) -> Bool {
+  @size() < @settings.capacity
+    and @count(:opening) < @waiting()
+    and if @are_opens_failing() { @retry.paused_until <= now and @count(:opening) == 0 }
+}
+
+// Whether a request that's made now would be alone in line, with no member idle or on its way, and
+// nothing to stop one from being opened.
+internal spec fn Pool.needs_new_member(self, now: MonotonicTime) -> Bool {
+  @clock <= now
+    and not @is_closed
+    and not @are_opens_failing()
+    and @waiting() == 0
+    and @size() < @settings.capacity
+    and @count(:opening) == 0
+    and @has_no_idle_member()
+}
+
+internal spec fn Pool.has_no_idle_member(self) -> Bool {
+  every id: Int { @members.get(id)?.status != :idle }
+}
+
 internal spec fn Pool.is_too_old(self, ticket: Ticket, now: MonotonicTime) -> Bool {
   @expiry(ticket) is some(time) and time <= now
 }
@@ -446,13 +510,18 @@ internal spec fn Pool.awaits_retirement(self, ticket: Ticket) -> Bool {
   @members.get(ticket.member_id)?.status == :idle and @is_too_old(ticket, @clock)
 }
 
-spec fn Pool.waiter(self, request: Request) -> Waiter? {
+internal spec fn Pool.waiter(self, request: Request) -> Waiter? {
   if request.pool_id == @id { @waiters.get(request.number) } else { none }
 }
 
 // When a ticket's member reaches its maximum age, or reached it.
 spec fn Pool.expiry(self, ticket: Ticket) -> MonotonicTime? {
   @members.get(ticket.member_id)?.expires_at
+}
+
+// When a ticket's member is due for a check, if it's left idle.
+spec fn Pool.check_time(self, ticket: Ticket) -> MonotonicTime? {
+  @members.get(ticket.member_id)?.check_at
 }
 
 // Whether no waiter is late, and no idle member is too old, due for a check or wanted by a waiter.

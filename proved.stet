@@ -116,6 +116,51 @@ pub fn is_answered_once(edit books: Pool<Int>, now: MonotonicTime, calls: [Call]
   not books.cancel(request) and not books.close().has(request)
 }
 
+// If a pool has room, and its members are all out, a lone request makes it open another. If that's
+// reported by the deadline, the request gets it.
+pub fn is_lone_waiter_served(
+  edit books: Pool<Int>,
+  member: Int,
+  asked_at: MonotonicTime,
+  opened_at: MonotonicTime,
+  deadline: MonotonicTime,
+) -> Bool {
+  claim if (old books).needs_new_member(asked_at)
+      and asked_at <= opened_at <= deadline < MonotonicTime.distant_future() {
+    result
+  }
+
+  spec applies = books.needs_new_member(asked_at)
+    and asked_at <= opened_at <= deadline < MonotonicTime.distant_future()
+  prove if applies {
+    every other: Request { not books.is_waiting(other) }
+  }
+
+  request = books.request(deadline - asked_at, asked_at) catch _ { return false }
+  prove if applies {
+    every other: Request { books.is_waiting(other) == (other == request) }
+  }
+
+  prove if applies { books.waiter(request)?.deadline == deadline }
+  some(:open(ticket)) = books.next(asked_at) else return false
+  prove if applies { books.has_no_idle_member() }
+  books.opened(ticket, member, opened_at) catch _ { return false }
+  prove if applies {
+    every other: Request { books.is_waiting(other) == (other == request) }
+  }
+
+  prove if applies { books.waiter(request)?.deadline == deadline }
+  prove if applies { not books.has_no_idle_member() }
+  prove if applies { not books.is_too_old(ticket, opened_at) }
+  action = books.next(opened_at)
+  prove if applies { action is not none }
+  prove if applies { action is not some(:open(_)) }
+  prove if applies { action is not some(:time_out(_)) }
+  prove if applies { action is not some(:check(_)) }
+  prove if applies { action is not some(:retire(_, _)) }
+  action is some(:lend(served, loan)) and served == request and loan.member == member
+}
+
 fn make(edit books: Pool<Int>, call: Call) -> Action<Int>? {
   claim every ticket: Ticket {
     if (old books).has_used(ticket) { books.has_used(ticket) }

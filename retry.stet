@@ -3,11 +3,12 @@
 import backoff
 
 pub type Retry {
-  first_pause: Duration,
-  longest_pause: Duration,
-  pauses: Size = 0,  // How many there have been since an open last succeeded.
-  paused_until: MonotonicTime = MonotonicTime.distant_past(),
+  pub readonly first_pause: Duration,
+  pub readonly longest_pause: Duration,
+  pub readonly pauses: Size = 0,  // How many there have been since an open last succeeded.
+  pub readonly paused_until: MonotonicTime = MonotonicTime.distant_past(),
 }
+  claim if @pauses == 0 { @paused_until == MonotonicTime.distant_past() }
 
 pub fn Retry.new(first_pause: Duration, longest_pause: Duration) -> Retry {
   Retry { first_pause, longest_pause }

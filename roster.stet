@@ -54,6 +54,8 @@ pub fn Roster.new(pool_id: Int) -> Roster<T> { Roster { pool_id } }
 pub fn Roster.size(self) -> Size { @records.size }
 
 pub fn Roster.count(self, status: Status) -> Int {
+  claim if status is :opening { result == @opening }
+
   @records.count((_, record) => record.status == status)
 }
 
