@@ -30,4 +30,5 @@
 - An open that's under way isn't called off when its waiter leaves. The member becomes idle.
 - An open that fails during a pause doesn't lengthen it, and any success ends it. Pauses have no
   jitter, and a failed check or a discarded member doesn't cause one.
+- No pause is longer than `longest_retry_pause`, even if `first_retry_pause` is.
 - A member that's discarded or too old counts as idle until `next` retires it.

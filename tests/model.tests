@@ -4,10 +4,15 @@ import random
 import ./helpers { at }
 
 // All times are whole seconds, and the intervals are short, so that ties are common.
-const max_age = 12s
-const check_after = 4s
-const first_pause = 1s
-const longest_pause = 4s
+fn usual_settings(capacity: pool.Capacity) -> Settings {
+  Settings {
+    capacity,
+    max_age: 12s,
+    check_after: 4s,
+    first_retry_pause: 1s,
+    longest_retry_pause: 4s,
+  }
+}
 
 // A member's value in the pool is its position in the model's list, and a waiter's name is too.
 // `job` is the position of the action that took the member out.
@@ -24,7 +29,8 @@ data Waiter { arrived_at: Duration, deadline: Duration, is_waiting: Bool = true 
 type Decision = open | check(Int) | lend(Int, Int) | retire(Int) | time_out(Int)
 
 data Model {
-  capacity: Int,
+  settings: Settings,
+  clock: Duration = 0s,  // The latest time in any call that wasn't refused.
   members: List<Member> = [],
   waiters: List<Waiter> = [],
   pause: Duration? = none,
@@ -32,10 +38,16 @@ data Model {
   is_closed: Bool = false,
 }
 
-fn Member.is_too_old(self, now: Duration) -> Bool { @is_broken or now - @opened_at >= max_age }
+fn Model.expiry(self, m: Int) -> Duration {
+  if @members[m].is_broken { -forever } else { @members[m].opened_at + @settings.max_age }
+}
 
-fn Member.due(self) -> Duration {
-  if @is_broken { -1s } else { min(@opened_at + max_age, @worked_at + check_after) }
+fn Model.check_time(self, m: Int) -> Duration { @members[m].worked_at + @settings.check_after }
+
+// Notes a time that has been reported, and returns the time that it counts as.
+fn Model.hear(edit self, time: Duration) -> Duration {
+  @clock = max(@clock, time)
+  @clock
 }
 
 fn Model.count(self, status: Status) -> Int { @members.count(member => member.status == status) }
@@ -51,32 +63,35 @@ fn Model.decide(self, now: Duration) -> Decision? {
   idle = List
     .filled_by(@members.size, n => n)
     .filter(n => @members[n].status == :idle)
-    .sorted_by(n => @members[n].due())
+    .sorted_by(n => min(@expiry(n), @check_time(n)))
 
   if waiting.first() is some(w) and idle.last() is some(m) and now <= @waiters[w].deadline {
-    is_fresh = @waiters[w].arrived_at - @members[m].worked_at < check_after
-    if is_fresh and not @members[m].is_too_old(now) { return :lend(w, m) }
+    if @waiters[w].arrived_at < @check_time(m) and now < @expiry(m) { return :lend(w, m) }
   }
 
   urgent = waiting.sorted_by(w => @waiters[w].deadline).get(0)
   if urgent is some(w) and @waiters[w].deadline < now { return :time_out(w) }
   for m in idle {
-    if @is_closed or @members[m].is_too_old(now) { return :retire(m) }
-    if now - @members[m].worked_at >= check_after { return :check(m) }
+    if @is_closed or now >= @expiry(m) { return :retire(m) }
+    if now >= @check_time(m) { return :check(m) }
   }
 
   may_try = @pause is none or (now >= @paused_until and @count(:opening) == 0)
-  if may_try and waiting.size > @count(:opening) and @size() < @capacity { return :open }
+  if may_try and waiting.size > @count(:opening) and @size() < @settings.capacity { return :open }
   if urgent is some(w) and @waiters[w].deadline == now { :time_out(w) } else { none }
 }
 
-// Finds the time to wake by trying every second, for longer than any interval or timeout.
-fn Model.wake_time(self, now: Duration) -> MonotonicTime? {
+// Finds the time to wake by trying every second, for longer than any finite interval or timeout.
+fn Model.wake_time(self) -> MonotonicTime? {
   for seconds in 0..20 {
-    if @decide(now + seconds * 1s) is not none { return at(now + seconds * 1s) }
+    if @decide(@clock + seconds * 1s) is not none { return at(@clock + seconds * 1s) }
   }
 
-  none
+  // `forever` is just a long time, so what's left is due that long after some earlier second.
+  if @decide(@clock + forever) is none { return none }
+  var time = forever
+  while @decide(time) is none { time += 1s }
+  at(time)
 }
 
 // A job that the pool has handed out. It's kept after it's reported, so that it can be repeated.
@@ -84,14 +99,16 @@ data Job { member: Int, ticket: Ticket, loan: Loan<Int>? = none }
 
 type Report = opened | open_failed | give_back | discard | lost | retired
 type Timeout = Int where -1 <= it <= 9
+type Lag = Int where 0 <= it <= 5
 
 // The numbers pick among earlier requests and jobs. `finish` makes a report that's expected, and
-// `report` makes any report at all.
+// `report` makes any report at all. After `lag`, calls give a time that's that many seconds ago.
 type Step =
   | request(Timeout)
   | cancel(u8)
   | next
   | tick
+  | lag(Lag)
   | finish(u8, Bool)
   | report(u8, Report)
   | close
@@ -100,21 +117,16 @@ type World {
   real: Pool<Int>,
   model: Model,
   now: Duration = 0s,
+  lag: Duration = 0s,
   requests: List<Request> = [],
   jobs: List<Job> = [],
 }
 
-fn World.new(capacity: pool.Capacity) -> World {
-  settings = Settings {
-    capacity,
-    max_age,
-    check_after,
-    first_retry_pause: first_pause,
-    longest_retry_pause: longest_pause,
-  }
-
-  World { real: Pool.new(1, settings), model: Model { capacity } }
+fn World.new(settings: Settings) -> World {
+  World { real: Pool.new(1, settings), model: Model { settings } }
 }
+
+fn World.reported_time(self) -> Duration { max(@now - @lag, 0s) }
 
 fn World.step(edit self, step: Step) {
   match step {
@@ -126,6 +138,7 @@ fn World.step(edit self, step: Step) {
     }
     :next => @next()
     :tick => @now += 1s
+    :lag(seconds) => @lag = seconds * 1s
     :finish(pick, went_well) => @finish(pick, went_well)
     :report(pick, report) => if not @jobs.is_empty() {
       @report(@jobs.size - 1 - Int(pick) % @jobs.size, report)
@@ -137,27 +150,29 @@ fn World.step(edit self, step: Step) {
     }
   }
 
-  // The pool may not have heard the time yet, and then it may name an earlier one for "now".
-  expect @real.wake_time().map(time => max(time, at(@now))) == @model.wake_time(@now)
-  expect @real.size() == @model.size() and @real.size() <= @model.capacity
+  expect @real.wake_time() == @model.wake_time()
+  expect @real.is_closed == @model.is_closed
+  expect @real.size() == @model.size() and @real.size() <= @model.settings.capacity
   expect @real.waiting() == @model.waiting().size
   for status in Status.all { expect @real.count(status) == @model.count(status) }
 }
 
 fn World.request(edit self, timeout: Duration) {
-  request = @real.request(timeout, at(@now)) catch _ {
+  request = @real.request(timeout, at(@reported_time())) catch _ {
     expect @model.is_closed
     return
   }
 
   expect not @model.is_closed and not @requests.has(request)
   @requests.push(request)
-  @model.waiters.push(Waiter { arrived_at: @now, deadline: @now + timeout })
+  now = @model.hear(@reported_time())
+  @model.waiters.push(Waiter { arrived_at: now, deadline: now + timeout })
 }
 
 fn World.next(edit self) {
-  expected = @model.decide(@now)
-  expect @real.next(at(@now)).map(action => @carry_out(action)) == expected
+  now = @model.hear(@reported_time())
+  expected = @model.decide(now)
+  expect @real.next(at(@reported_time())).map(action => @carry_out(action)) == expected
 }
 
 // Notes an action in the model, and returns it in the model's terms.
@@ -210,25 +225,31 @@ fn World.finish(edit self, pick: u8, went_well: Bool) {
 fn World.report(edit self, number: Int, report: Report) {
   job = @jobs[number]
   if report is :give_back | :discard and job.loan is none { return }
-  edit member = @model.members[job.member]
+  member = @model.members[job.member]
   is_expected = member.job == number and match report {
     :opened | :open_failed => member.status == :opening
     :give_back | :discard | :lost => member.status is some(:lent | :checking)
     :retired => member.status == :closing
   }
 
-  expect is_accepted(edit @real, job, report, at(@now)) == is_expected
-  if not is_expected { return }
+  expect is_accepted(edit @real, job, report, at(@reported_time())) == is_expected
+  if is_expected { @model.accept(job.member, report, @reported_time()) }
+}
+
+fn Model.accept(edit self, m: Int, report: Report, time: Duration) {
+  now = if report is :opened | :open_failed | :give_back { @hear(time) } else { @clock }
+  edit member = @members[m]
   member.status = if report is :opened | :give_back | :discard { :idle } else { none }
-  member.worked_at = @now
+  member.worked_at = now
   member.is_broken = report is :discard
   if report is :opened {
-    member.opened_at = @now
-    @model.pause = none
-  } else if report is :open_failed and (@model.pause is none or @now >= @model.paused_until) {
-    pause = @model.pause.map(last => min(last * 2, longest_pause)) else first_pause
-    @model.pause = pause
-    @model.paused_until = @now + pause
+    member.opened_at = now
+    @pause = none
+  } else if report is :open_failed and (@pause is none or now >= @paused_until) {
+    wanted = @pause.map(last => last * 2) else @settings.first_retry_pause
+    pause = min(wanted, @settings.longest_retry_pause)
+    @pause = pause
+    @paused_until = now + pause
   }
 }
 
@@ -248,31 +269,70 @@ fn is_accepted(edit real: Pool<Int>, job: Job, report: Report, now: MonotonicTim
 type SmallCapacity = Int where 1 <= it <= 4
 
 test "the pool agrees with the model" (capacity: SmallCapacity, steps: List<Step>) {
-  var world = World.new(capacity)
+  var world = World.new(usual_settings(capacity))
   for step in steps { world.step(step) }
 }
 
-// Generated lists tend to close the pool before any member has grown old, so these runs are longer.
+type Seconds = Int where 1 <= it <= 12
+
+// None stands for `forever`.
+fn interval(seconds: Seconds?) -> pool.Interval { seconds.map(n => n * 1s) else forever }
+
+test "the pool agrees with the model under any settings" (
+  capacity: SmallCapacity,
+  max_age: Seconds?,
+  check_after: Seconds?,
+  pauses: (Seconds, Seconds),
+  seed: u64,
+) {
+  run_and_shut_down(seed, 200, Settings {
+    capacity,
+    max_age: interval(max_age),
+    check_after: interval(check_after),
+    first_retry_pause: interval(pauses.0),
+    longest_retry_pause: interval(pauses.1),
+  })
+}
+
 test "the pool agrees with the model in long runs, and then shuts down completely" {
   for seed in 0..40 {
-    var rng = random.new(u64(seed)), world = World.new(1 + seed % 4)
-    for _ in 0..600 {
-      world.step(match rng.below(20) {
-        0..=1 => :request(rng.below(11) - 1)
-        2 => :cancel(u8(rng.below(4)))
-        3..=5 => :tick
-        6..=9 => :finish(u8(rng.below(4)), rng.below(4) > seed % 3)
-        10 => :report(u8(rng.below(6)), Report.all[rng.below(Report.all.size)])
-        else => :next
-      })
-    }
-
-    world.step(:close)
-    for _ in 0..12 {
-      world.step(:finish(0, true))
-      world.step(:next)
-    }
-
-    expect world.real.size() == 0
+    run_and_shut_down(u64(seed), 600, usual_settings(1 + seed % 4))
   }
+}
+
+test "the pool agrees with the model whichever interval or pause is the longer" {
+  settings = Settings {
+    capacity: each(1, 3),
+    max_age: each(1s, 5s, forever),
+    check_after: each(1s, 5s, forever),
+    first_retry_pause: each(1s, 3s, 5s),
+    longest_retry_pause: 3s,
+  }
+
+  for seed in 0..3 { run_and_shut_down(u64(seed), 300, settings) }
+}
+
+// Generated lists tend to close the pool before any member has grown old, so these runs are longer.
+// The seed also decides how often jobs go badly.
+fn run_and_shut_down(seed: u64, steps: Int, settings: Settings) {
+  var rng = random.new(seed), world = World.new(settings)
+  for _ in 0..steps {
+    world.step(match rng.below(21) {
+      0..=1 => :request(rng.below(11) - 1)
+      2 => :cancel(u8(rng.below(4)))
+      3..=5 => :tick
+      6..=9 => :finish(u8(rng.below(4)), rng.below(4) > Int(seed % 3))
+      10 => :report(u8(rng.below(6)), Report.all[rng.below(Report.all.size)])
+      11 => :lag(if rng.below(3) == 0 { rng.below(6) } else { 0 })
+      else => :next
+    })
+  }
+
+  world.step(:close)
+  for _ in 0..12 {
+    world.step(:finish(0, true))
+    world.step(:next)
+  }
+
+  expect world.real.size() == 0
 }

@@ -1,3 +1,4 @@
+import pool { Pool, Settings }
 import ./helpers { at, expect_loan, expect_open, expect_rest, expect_time_out, new_pool }
 
 test "the pause after a failed open doubles up to its limit, and stays there" {
@@ -40,4 +41,14 @@ test "an open isn't tried again when nobody is waiting" {
   // A new request doesn't cut the pause short.
   _ = names.request(1m, at(60ms))
   expect_rest(edit names, 60ms, until: 100ms)
+}
+
+test "a first pause that's longer than the longest is cut down to it" {
+  settings = Settings { capacity: 1, max_age: 1h, first_retry_pause: 1m, longest_retry_pause: 5s }
+  var names = Pool<Text>.new(1, settings)
+  _ = names.request(1h, at(0s))
+  names.open_failed(expect_open(edit names, 0s), at(0s))
+  expect_rest(edit names, 0s, until: 5s)
+  names.open_failed(expect_open(edit names, 5s), at(5s))
+  expect_rest(edit names, 5s, until: 10s)
 }
