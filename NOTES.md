@@ -7,6 +7,10 @@
   and otherwise times out. After that instant it gets none, even if the pool was woken late.
 - **Is a loan from another pool an "unknown return"?** We say yes. The package has no source of
   unique numbers, so the caller gives each pool an id, and pools that share one can't be told apart.
+- **Does a borrower have to return the same member?** We trust it to. Using a connection often means
+  editing it, and code that may edit `loan.member` may also replace it. The pool can't compare values
+  of any type, so rules 2 and 5 go by the ticket. Making the member read-only would stop swaps, but
+  then no member could be edited while it's on loan.
 
 ## Rules that must always hold
 1. The pool never has more members than its capacity, counting those being opened, checked or closed.

@@ -16,6 +16,9 @@ const already_expired = MonotonicTime.distant_past()
 
 pub type Status = roster.Status  // This is opening, idle, checking, lent or closing.
 pub type Ticket = roster.Ticket
+
+// Use `member` where it is, and never put another loan's member there. The pool takes whatever
+// comes back to be the member that the ticket is for, with that member's age.
 pub type Loan<T: Owned> = roster.Loan<T>
 
 pub type Capacity = Int where it >= 1

@@ -12,7 +12,8 @@ pub type Ticket {
 
 Ticket is Equal
 
-// A member that's out of the pool. It's kept with its ticket so that the two can't be mismatched.
+// A member that's out of the pool, with the ticket that it has to come back under. A borrower may
+// edit the member, and so could replace it. The pool can't tell, and goes by the ticket alone.
 pub type Loan<T: Owned> { pub readonly ticket: Ticket, pub member: T }
 
 pub type Status = opening | idle | checking | lent | closing
