@@ -1,5 +1,5 @@
 import pool { Pool, Settings }
-import ./helpers { at, borrow_new, expect_rest }
+import ./helpers { at, borrow_new, expect_rest, expect_time_out, new_pool }
 
 const longest = Duration.from_seconds(Int.max_value())
 
@@ -18,5 +18,13 @@ test "at the end of time, a waiter times out and the pool comes to rest" {
   request = names.request(longest, end)
   expect names.next(end) is some(:retire(_, _))
   expect names.next(end) is some(:time_out(late)) and late == request
+  expect_rest(edit names, 0s, until: none)
+}
+
+test "at the end of time, a waiter times out even if there's room to open a member" {
+  var names = new_pool(1)
+  expect names.next(MonotonicTime.distant_future()) is none
+  request = names.request(1s, at(0s))
+  expect_time_out(edit names, request, 0s)
   expect_rest(edit names, 0s, until: none)
 }
