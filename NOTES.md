@@ -23,6 +23,7 @@
 ## Other rules
 - A time that's earlier than one already reported counts as that later one. So one time from the far
   future ages every member and times out every waiter.
+- At `MonotonicTime.distant_future()` nothing is opened, and every request times out at once.
 - A timeout of 0 gets an idle member or times out at once, but starts an open if there's room. A
   negative one just times out.
 - Of the idle members, the one whose check or expiry is furthest off is lent. That's usually the one

@@ -13,6 +13,7 @@ import ./retry { Retry }
 import ./roster { Roster }
 
 const already_expired = MonotonicTime.distant_past()
+const end_of_time = MonotonicTime.distant_future()
 
 pub type Status = roster.Status  // This is opening, idle, checking, lent or closing.
 pub type Ticket = roster.Ticket
@@ -403,7 +404,11 @@ pub fn Pool.next(edit self, now: MonotonicTime) -> Action<T>? {
     if record.check_at <= @clock { return :check(@members.hand_out(id, :checking)) }
   }
 
-  if @next_open_at() is some(time) and time <= @clock { return :open(@members.start_opening()) }
+  // At the end of time a new member is too old at once and a pause has no length, so one open would
+  // only lead to another.
+  if @next_open_at() is some(time) and time <= @clock < end_of_time {
+    return :open(@members.start_opening())
+  }
 
   // This comes after opening, or a pool whose requests all had no time to wait would stay empty.
   if @waiters.earliest_deadline() is some((deadline, number)) and deadline == @clock {
@@ -482,10 +487,11 @@ internal spec fn Pool.is_done_with(self, request: Request) -> Bool {
 internal spec fn Pool.are_opens_failing(self) -> Bool { @retry.pauses > 0 }
 
 // Whether there's room, and a waiter that nothing is being opened for. After a failure, opens wait
-// for the pause to end, and go one at a time.
+// for the pause to end, and go one at a time. None is owed at the end of time.
 spec fn Pool.owes_open(self, now: MonotonicTime) -> Bool {
   @size() < @settings.capacity
     and @count(:opening) < @waiting()
+    and now < MonotonicTime.distant_future()
     and if @are_opens_failing() { @retry.paused_until <= now and @count(:opening) == 0 }
 }
 
