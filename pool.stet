@@ -560,7 +560,8 @@ spec fn Pool.has_freed_place(self, ticket: Ticket, before: Pool<T>) -> Bool {
   @members.get(ticket.member_id) is none and @size() == before.size() - 1
 }
 
-// Whether one member has gone from idle to `status`, and the pool has parted with its value.
+// Whether one member has gone from idle to `status` with as long to live as it had, and the pool
+// has parted with its value.
 spec fn Pool.has_handed_out(
   self,
   ticket: Ticket,
@@ -572,6 +573,7 @@ spec fn Pool.has_handed_out(
   before.members.get(id)?.status == :idle
     and identical(before.members.value_of(id), some(member))
     and @members.status_of(ticket) == status
+    and @expiry(ticket) == before.expiry(ticket)
     and @members.value_of(id) is none
     and @members.differs_only_in(id, before.members)
 }

@@ -126,12 +126,14 @@ pub fn is_lone_waiter_served(
   deadline: MonotonicTime,
 ) -> Bool {
   claim if (old books).needs_new_member(asked_at)
-      and asked_at <= opened_at <= deadline < MonotonicTime.distant_future() {
+      and asked_at <= opened_at <= deadline
+      and opened_at < MonotonicTime.distant_future() {
     result
   }
 
   spec applies = books.needs_new_member(asked_at)
-    and asked_at <= opened_at <= deadline < MonotonicTime.distant_future()
+    and asked_at <= opened_at <= deadline
+    and opened_at < MonotonicTime.distant_future()
   prove if applies {
     every other: Request { not books.is_waiting(other) }
   }
