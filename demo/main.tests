@@ -105,3 +105,11 @@ test "a refused open is tried again, and a broken connection is replaced"
 
   expect Database.connect.calls.size == 3 and Database.disconnect.calls.size == 2
 }
+
+// With no faults, a simulation still resumes tasks a little late, as a real machine does.
+test "a client with no time to wait gets an idle connection" with Connections = new_desk(brisk) {
+  simulate(only: [], () => with_pool(() => {
+    expect run_client(0)
+    with_connection(0s, _ => true)
+  }))
+}
