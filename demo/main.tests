@@ -113,3 +113,38 @@ test "a client with no time to wait gets an idle connection" with Connections = 
     with_connection(0s, _ => true)
   }))
 }
+
+type Millis = Int where 0 <= it <= 5
+
+test "a client is only turned away if no connection was free before its deadline" (
+  held_for: Millis,
+  asks_after: Millis,
+  timeout: Millis,
+) with Connections = new_desk(Settings { capacity: 1, max_age: 1h }) {
+  simulate(only: [], () => with_pool(() => {
+    expect run_client(0)
+    (freed_at, missed_deadline) = tasks.all(
+      () => {
+        with_connection(1m, _ => tasks.sleep(held_for * 1ms) is :woke)
+        Clock.monotonic()
+      },
+      () => {
+        _ = tasks.sleep(asks_after * 1ms)
+        deadline = Clock.monotonic() + timeout * 1ms
+        with_connection(timeout * 1ms, _ => true) catch _ { return some(deadline) }
+        none
+      },
+    )
+
+    if missed_deadline is some(deadline) { expect deadline <= freed_at }
+  }))
+}
+
+test "a client with no time to wait has a connection opened for the next one"
+    with Connections = new_desk(brisk) {
+  simulate(only: [], () => with_pool(() => {
+    with_connection(0s, _ => true) catch _ {}
+  }))
+
+  expect Database.sessions == 1
+}
