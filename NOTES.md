@@ -4,7 +4,9 @@
 - **When does a member's age start?** We count from the report that it opened, and not from the
   order to open it. At exactly its maximum age it's already too old.
 - **What happens exactly at a deadline?** The waiter gets a member if one is ready at that instant,
-  and otherwise times out. After that instant it gets none, even if the pool was woken late.
+  and otherwise times out. After that instant it gets none, even if the pool was woken late. So
+  a timeout of 0 only works if `next` gets the request's own time. The alternative is to serve a late
+  waiter whenever a member was ready in time, and then a loan could come after its deadline.
 - **Is a loan from another pool an "unknown return"?** We say yes. The package has no source of
   unique numbers, so the caller gives each pool an id, and pools that share one can't be told apart.
 - **Does a borrower have to return the same member?** We trust it to. Using a connection often means

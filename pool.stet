@@ -156,7 +156,8 @@ pub fn Pool.count(self, status: Status) -> Int { @members.count(status) }
 pub fn Pool.waiting(self) -> Size { @waiters.size() }
 
 // Joins the back of the line. Unless it's canceled or the pool is closed, the request gets one
-// answer from `next`, which is `:lend` or `:time_out`.
+// answer from `next`, which is `:lend` or `:time_out`. Call `next` with this same `now`, or a short
+// timeout can run out while a member is idle.
 pub fn Pool.request(edit self, timeout: Duration, now: MonotonicTime) -> Request fails Closed {
   claim identical(@members, old @members)
   claim fails == old @is_closed

@@ -34,11 +34,17 @@ shared port Connections = Desk {
   is_done,
 }
 
-type Desk { books: Pool<Connection>, answers: Map<Request, Answer> = Map() }
+type Desk {
+  books: Pool<Connection>,
+  answers: Map<Request, Answer> = Map(),
+  jobs: Deque<Job> = Deque(),
+}
 
 fn Desk.request(edit self, timeout: Duration) -> Request fails Closed {
-  changed.wake_all()
-  @books.request(timeout, Clock.monotonic())
+  now = Clock.monotonic()
+  request = @books.request(timeout, now)
+  @follow_up(now)
+  request
 }
 
 fn Desk.take_answer(edit self, request: Request) -> Answer? { @answers.swap_remove(request) }
@@ -58,42 +64,55 @@ fn Desk.opened(edit self, ticket: Ticket, take connection: Connection?) {
     panic("each open is reported once")
   }
 
-  changed.wake_all()
+  @follow_up(now)
 }
 
 fn Desk.finish_loan(edit self, take loan: Loan<Connection>, works: Bool) {
+  now = Clock.monotonic()
   {
-    if works { @books.give_back(loan, Clock.monotonic()) } else { @books.discard(loan) }
+    if works { @books.give_back(loan, now) } else { @books.discard(loan) }
   } catch _ {
     panic("a loan that can't be copied comes back once")
   }
 
-  changed.wake_all()
+  @follow_up(now)
 }
 
 // The pool refuses this if the loan came back after all, and then there's nothing to do.
 fn Desk.lost(edit self, ticket: Ticket) {
   @books.lost(ticket) catch _ { return }
-  changed.wake_all()
+  @follow_up(Clock.monotonic())
 }
 
 fn Desk.retired(edit self, ticket: Ticket) {
   @books.retired(ticket) catch _ { panic("each retirement is reported once") }
-  changed.wake_all()
+  @follow_up(Clock.monotonic())
 }
 
 fn Desk.close(edit self) {
   for request in @books.close() { @answers[request] = :turned_away }
+  @follow_up(Clock.monotonic())
+}
+
+fn Desk.next_job(edit self) -> Job? {
+  @catch_up(Clock.monotonic())
+  @jobs.pop_front()
+}
+
+// Acts on a report, at the report's own time. If that were left to the pool's task, a deadline
+// could pass first, and a client would be turned away beside an idle connection.
+fn Desk.follow_up(edit self, now: MonotonicTime) {
+  @catch_up(now)
   changed.wake_all()
 }
 
-// Answers whoever can be answered, and returns the next job that takes time.
-fn Desk.next_job(edit self) -> Job? {
-  loop {
-    match try @books.next(Clock.monotonic()) {
-      :open(ticket) => return :open(ticket)
-      :check(loan) => return :check(loan)
-      :retire(ticket, connection) => return :retire(ticket, connection)
+// Answers whoever can be answered, and queues the jobs that take time.
+fn Desk.catch_up(edit self, now: MonotonicTime) {
+  while @books.next(now) is some(action) {
+    match take action {
+      :open(ticket) => @jobs.push_back(:open(ticket))
+      :check(loan) => @jobs.push_back(:check(loan))
+      :retire(ticket, connection) => @jobs.push_back(:retire(ticket, connection))
       :lend(request, loan) => @answers[request] = :served(loan)
       :time_out(request) => @answers[request] = :turned_away
     }
