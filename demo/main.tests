@@ -148,3 +148,59 @@ test "a client with no time to wait has a connection opened for the next one"
 
   expect Database.sessions == 1
 }
+
+test "a client that's stopped while it waits doesn't use up the pool"
+    with Connections = new_desk(Settings { capacity: 1, max_age: 1h }) {
+  sim.allow_panics(1)
+  with_pool(() => {
+    _ = tasks.all(
+      () => visit(1s) catch _ { panic("the first client wasn't served") },
+      () => {
+        _ = tasks.sleep(5ms)
+
+        // The panic stops the task beside it too.
+        tasks.isolated(() => tasks.each_index(2, n => if n == 0 {
+          _ = run_client(0)
+        } else {
+          _ = tasks.sleep(5ms)
+          panic("a bug beside a client")
+        })) catch _ {}
+      },
+    )
+
+    expect run_client(1)
+  })
+}
+
+type Call = connect | ping | disconnect
+type BuggyDatabase { panics_in: Call }
+
+BuggyDatabase is Database {
+  fn connect(self) -> Database.connect {
+    @reach(:connect)
+    :connected(1)
+  }
+
+  fn query(self, _session: Int, text: Str) -> Database.query {
+    if text == "ping" { @reach(:ping) }
+    :done
+  }
+
+  fn disconnect(self, _session: Int) -> Database.disconnect {
+    @reach(:disconnect)
+    :done
+  }
+}
+
+fn BuggyDatabase.reach(self, call: Call) {
+  if call == @panics_in { panic("a bug in a driver") }
+}
+
+test "a job that panics doesn't keep its place in the pool"
+    with Connections = new_desk(brisk), Database = BuggyDatabase { panics_in: each(Call.all) } {
+  sim.allow_panics(10)
+  with_pool(() => {
+    _ = run_client(0)
+    _ = tasks.sleep(1s)
+  })
+}
