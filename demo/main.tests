@@ -204,3 +204,46 @@ test "a job that panics doesn't keep its place in the pool"
     _ = tasks.sleep(1s)
   })
 }
+
+fn may_panic(place: Str) {
+  if sim.should_fail(place) { panic("a bug") }
+}
+
+type ShakyDatabase {}
+
+ShakyDatabase is Database {
+  fn connect(self) -> Database.connect {
+    may_panic("connect")
+    :connected(1)
+  }
+
+  fn query(self, _session: Int, _text: Str) -> Database.query {
+    may_panic("query")
+    :done
+  }
+
+  fn disconnect(self, _session: Int) -> Database.disconnect {
+    may_panic("disconnect")
+    :done
+  }
+}
+
+// Three clients compete for two connections, and any client or job may be stopped at any point.
+// They pause for long enough that connections are checked, and grow old.
+fn run_shaky_clients() {
+  sim.allow_panics(1000)
+  simulate(only: [:error, :cancel, :task_panic], () => tasks.each_index(3, n => {
+    for round in 0..2 {
+      tasks.isolated(() => _ = run_client(n)) catch _ {}
+      _ = tasks.sleep(50ms + round * 300ms)
+    }
+  }))
+}
+
+test "whatever is stopped, and whenever, every place in the pool can be used again"
+    with Connections = new_desk(brisk), Database = ShakyDatabase {} {
+  with_pool(() => {
+    run_shaky_clients()
+    with_connection(1m, _ => run_client(0))
+  })
+}
