@@ -26,8 +26,8 @@ shared port Connections = Desk {
   withdraw,
   opened,
   finish_loan,
-  lost,
   retired,
+  give_up,
   close,
   next_job,
   time_to_wake,
@@ -78,15 +78,19 @@ fn Desk.finish_loan(edit self, take loan: Loan<Connection>, works: Bool) {
   @follow_up(now)
 }
 
-// The pool refuses this if the loan came back after all, and then there's nothing to do.
-fn Desk.lost(edit self, ticket: Ticket) {
-  @books.lost(ticket) catch _ { return }
-  @follow_up(Clock.monotonic())
-}
-
 fn Desk.retired(edit self, ticket: Ticket) {
   @books.retired(ticket) catch _ { panic("each retirement is reported once") }
   @follow_up(Clock.monotonic())
+}
+
+// Reports the worst about a loan or a job. The pool accepts the one report that fits the ticket, or
+// none if the ticket has been reported already.
+fn Desk.give_up(edit self, ticket: Ticket) {
+  now = Clock.monotonic()
+  @books.lost(ticket) catch _ {}
+  @books.open_failed(ticket, now) catch _ {}
+  @books.retired(ticket) catch _ {}
+  @follow_up(now)
 }
 
 fn Desk.close(edit self) {
@@ -139,9 +143,15 @@ fn wait_for_job() -> tasks.Next<Job> {
   :done
 }
 
+// A task can be stopped by its own panic, by one beside it or by a limit. So it makes one of these
+// as soon as it has a ticket or a request, and their cleanups tell the pool.
+unique type Place { ticket: Ticket } cleanup Connections.give_up(ticket)
+unique type PlaceInLine { request: Request } cleanup Connections.withdraw(request)
+
 fn do_job(take job: Job) {
   match take job {
     :open(ticket) => {
+      _place = Place { ticket }
       connection = if Database.connect() is :connected(session) {
         some(Connection { session })
       } else {
@@ -151,32 +161,32 @@ fn do_job(take job: Job) {
       Connections.opened(ticket, connection)
     }
     :check(loan) => {
-      works = Database.query(loan.member.session, "ping") is :done
-      Connections.finish_loan(loan, works)
+      _ = use_loan(loan, (edit connection) => Database.query(connection.session, "ping") is :done)
     }
     :retire(ticket, connection) => {
+      _place = Place { ticket }
       _ = Database.disconnect(connection.session)
       Connections.retired(ticket)
     }
   }
 }
 
-// If a borrower panics, its connection is dropped, and this frees the connection's place.
-unique type Borrowing { ticket: Ticket } cleanup Connections.lost(ticket)
-
 // Calls `work` with a connection, which is used again only if `work` returns true.
 fn with_connection(timeout: Duration, work: fn(edit Connection) -> Bool) {
   request = Connections.request(timeout)
-  :ok(:served(served)) = changed.wait_for_item(() => Connections.take_answer(request)) else {
-    Connections.withdraw(request)
-    fail Trouble.no_connection
-  }
+  _place = PlaceInLine { request }
+  :ok(:served(loan)) =
+    changed.wait_for_item(() => Connections.take_answer(request)) else fail Trouble.no_connection
 
-  var loan = served
-  _borrowing = Borrowing { ticket: loan.ticket }
+  if not use_loan(loan, work) { fail Trouble.broken }
+}
+
+// Calls `work` with a loan's connection, reports the loan, and returns whether it works.
+fn use_loan(take loan: Loan<Connection>, work: fn(edit Connection) -> Bool) -> Bool {
+  _place = Place { ticket: loan.ticket }
   works = work(edit loan.member)
   Connections.finish_loan(loan, works)
-  if not works { fail Trouble.broken }
+  works
 }
 
 // Returns true if the client's query was made.
