@@ -92,6 +92,14 @@ test "a client that panics doesn't use up the pool" with Connections = new_desk(
 
     expect run_client(0)
   })
+
+  expect Database.connect.calls.size == 4 and Database.disconnect.calls.size == 4
+}
+
+test "a connection whose open was cut short is closed" with Connections = new_desk(brisk) {
+  Database.connect.answer_next(:cut_short(:connected(77)))
+  with_pool(() => { expect run_client(0) })
+  expect Database.disconnect.calls.map(call => call.args.session) == [77, 1]
 }
 
 test "a refused open is tried again, and a broken connection is replaced"
