@@ -214,23 +214,49 @@ test "a job that panics doesn't keep its place in the pool"
 }
 
 fn may_panic(place: Str) {
-  if sim.should_fail(place) { panic("a bug") }
+  if sim.should_fail(place, kinds: [:task_panic]) { panic("a bug") }
 }
 
+// The sessions that are open, as the database sees them.
+shared port Sessions = Ledger { open, close, is_open, size, peak }
+
+type Ledger { sessions: Set<Int> = Set(), last: Int = 0, most: Int = 0 }
+
+fn Ledger.open(edit self) -> Int {
+  @last += 1
+  @sessions.add(@last)
+  @most = max(@most, @sessions.size)
+  @last
+}
+
+fn Ledger.close(edit self, session: Int) { @sessions.swap_remove(session) }
+
+fn Ledger.is_open(self, session: Int) -> Bool { @sessions.has(session) }
+
+fn Ledger.size(self) -> Int { @sessions.size }
+
+fn Ledger.peak(self) -> Int { @most }
+
+// Any call may panic, but never in a way that hides an open session from its caller.
 type ShakyDatabase {}
 
 ShakyDatabase is Database {
   fn connect(self) -> Database.connect {
     may_panic("connect")
-    :connected(1)
+    session = Sessions.open()
+    if sim.should_fail("slow connect", kinds: [:cut_short]) { _ = tasks.sleep(2s) }
+    :connected(session)
   }
 
-  fn query(self, _session: Int, _text: Str) -> Database.query {
+  fn query(self, session: Int, _text: Str) -> Database.query {
+    expect Sessions.is_open(session)
     may_panic("query")
     :done
   }
 
-  fn disconnect(self, _session: Int) -> Database.disconnect {
+  fn disconnect(self, session: Int) -> Database.disconnect {
+    _ = tasks.sleep(5ms)
+    Sessions.close(session)
     may_panic("disconnect")
     :done
   }
@@ -238,9 +264,9 @@ ShakyDatabase is Database {
 
 // Three clients compete for two connections, and any client or job may be stopped at any point.
 // They pause for long enough that connections are checked, and grow old.
-fn run_shaky_clients() {
+fn run_shaky_clients(faults: [sim.FaultKind]) {
   sim.allow_panics(1000)
-  simulate(only: [:error, :cancel, :task_panic], () => tasks.each_index(3, n => {
+  simulate(only: faults, () => tasks.each_index(3, n => {
     for round in 0..2 {
       tasks.isolated(() => _ = run_client(n)) catch _ {}
       _ = tasks.sleep(50ms + round * 300ms)
@@ -249,9 +275,16 @@ fn run_shaky_clients() {
 }
 
 test "whatever is stopped, and whenever, every place in the pool can be used again"
-    with Connections = new_desk(brisk), Database = ShakyDatabase {} {
+    with Connections = new_desk(brisk), Sessions = Ledger {}, Database = ShakyDatabase {} {
   with_pool(() => {
-    run_shaky_clients()
+    run_shaky_clients([:cancel, :task_panic, :cut_short, :error])
     with_connection(1m, _ => run_client(0))
   })
+}
+
+test "whatever is stopped, the database never has more sessions than the capacity, and none is left"
+    with Connections = new_desk(brisk), Sessions = Ledger {}, Database = ShakyDatabase {} {
+  // With `:error`, a disconnect could fail, and then the database has to end the session itself.
+  with_pool(() => run_shaky_clients([:cancel, :task_panic, :cut_short]))
+  expect Sessions.peak() <= brisk.capacity and Sessions.size() == 0
 }
