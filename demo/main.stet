@@ -1,7 +1,7 @@
 // Six clients share two connections to a pretend database.
 //
 // Clients call `with_connection`, and one task runs `look_after_pool` beside them. To pool
-// something of your own, start from this file and change `Connection` and `do_job`.
+// something of your own, start from this file and change `Connection` and what calls `Database`.
 import pool { Closed, Loan, Pool, Request, Settings, Ticket }
 import tasks
 
@@ -152,13 +152,7 @@ fn do_job(take job: Job) {
   match take job {
     :open(ticket) => {
       _place = Place { ticket }
-      connection = if Database.connect() is :connected(session) {
-        some(Connection { session })
-      } else {
-        none
-      }
-
-      Connections.opened(ticket, connection)
+      Connections.opened(ticket, connect())
     }
     :check(loan) => {
       _ = use_loan(loan, (edit connection) => Database.query(connection.session, "ping") is :done)
@@ -171,6 +165,17 @@ fn do_job(take job: Job) {
   }
 }
 
+// If this returns none, it has left nothing open.
+fn connect() -> Connection? {
+  match Database.connect() {
+    :connected(session) => return Connection { session }
+    :cut_short(:connected(session)) => _ = as_cleanup(() => Database.disconnect(session))
+    else => {}
+  }
+
+  none
+}
+
 // Calls `work` with a connection, which is used again only if `work` returns true.
 fn with_connection(timeout: Duration, work: fn(edit Connection) -> Bool) {
   request = Connections.request(timeout)
@@ -181,11 +186,18 @@ fn with_connection(timeout: Duration, work: fn(edit Connection) -> Bool) {
   if not use_loan(loan, work) { fail Trouble.broken }
 }
 
+// Dropping a Connection doesn't close it. It can't have a cleanup that waits, since it's kept in
+// shared state, so this closes one whose borrower is stopped.
+unique type InUse { session: Int } cleanup Database.disconnect(session)
+
 // Calls `work` with a loan's connection, reports the loan, and returns whether it works.
 fn use_loan(take loan: Loan<Connection>, work: fn(edit Connection) -> Bool) -> Bool {
+  // The newest cleanup runs first, so the connection is closed before its place is freed.
   _place = Place { ticket: loan.ticket }
+  in_use = InUse { session: loan.member.session }
   works = work(edit loan.member)
   Connections.finish_loan(loan, works)
+  in_use.cancel_cleanup()
   works
 }
 

@@ -262,13 +262,23 @@ ShakyDatabase is Database {
   }
 }
 
+// Clients are canceled by this, since the fault `:cancel` can also hit Stet's own retry of a
+// cleanup, which then never runs.
+fn patience() -> Duration {
+  for limit in [0ms, 1ms, 5ms, 11ms, 15ms] {
+    if sim.should_fail("cancel after {limit}", kinds: [:cut_short]) { return limit }
+  }
+
+  forever
+}
+
 // Three clients compete for two connections, and any client or job may be stopped at any point.
 // They pause for long enough that connections are checked, and grow old.
 fn run_shaky_clients(faults: [sim.FaultKind]) {
   sim.allow_panics(1000)
   simulate(only: faults, () => tasks.each_index(3, n => {
     for round in 0..2 {
-      tasks.isolated(() => _ = run_client(n)) catch _ {}
+      tasks.isolated(() => _ = tasks.within(patience(), () => run_client(n))) catch _ {}
       _ = tasks.sleep(50ms + round * 300ms)
     }
   }))
@@ -277,7 +287,7 @@ fn run_shaky_clients(faults: [sim.FaultKind]) {
 test "whatever is stopped, and whenever, every place in the pool can be used again"
     with Connections = new_desk(brisk), Sessions = Ledger {}, Database = ShakyDatabase {} {
   with_pool(() => {
-    run_shaky_clients([:cancel, :task_panic, :cut_short, :error])
+    run_shaky_clients([:task_panic, :cut_short, :error])
     with_connection(1m, _ => run_client(0))
   })
 }
@@ -285,6 +295,6 @@ test "whatever is stopped, and whenever, every place in the pool can be used aga
 test "whatever is stopped, the database never has more sessions than the capacity, and none is left"
     with Connections = new_desk(brisk), Sessions = Ledger {}, Database = ShakyDatabase {} {
   // With `:error`, a disconnect could fail, and then the database has to end the session itself.
-  with_pool(() => run_shaky_clients([:cancel, :task_panic, :cut_short]))
+  with_pool(() => run_shaky_clients([:task_panic, :cut_short]))
   expect Sessions.peak() <= brisk.capacity and Sessions.size() == 0
 }
