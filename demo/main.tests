@@ -115,7 +115,8 @@ test "a refused open is tried again, and a broken connection is replaced"
 }
 
 // With no faults, a simulation still resumes tasks a little late, as a real machine does.
-test "a client with no time to wait gets an idle connection" with Connections = new_desk(brisk) {
+test "a client with no time to wait gets an idle connection"
+    with Connections = new_desk(Settings { capacity: 2, max_age: 1h }) {
   simulate(only: [], () => with_pool(() => {
     expect run_client(0)
     with_connection(0s, _ => true)
