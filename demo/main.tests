@@ -66,6 +66,9 @@ test "patient clients are all served, as connections age and are replaced"
     with Connections = new_desk(brisk) {
   with_pool(() => tasks.each_index(100, _ => visit(1m) catch e { panic("a client wasn't served") }))
   expect Watch.visits() == 100 and Database.sessions >= 10
+
+  // Each looks for its answer when it asks, and when there is one.
+  expect Connections.take_answer.calls.size <= 2 * 100
 }
 
 test "closing the pool turns away the clients that are waiting, without delay"
