@@ -302,3 +302,26 @@ test "whatever is stopped, the database never has more sessions than the capacit
   with_pool(() => run_shaky_clients([:task_panic, :cut_short]))
   expect Sessions.peak() <= brisk.capacity and Sessions.size() == 0
 }
+
+data Client { arrives_at: u8, timeout: u8, canceled_after: u8 }
+
+test "however its wait ends, a client is woken at most once" (clients: List<Client>, closes_at: u8)
+    with Connections = new_desk(brisk) {
+  with_pool(
+    () => _ = tasks.all(
+      () => tasks.each_index(clients.size, n => {
+        client = clients[n]
+        _ = tasks.sleep(Int(client.arrives_at) * 1ms)
+        _ = tasks.within(Int(client.canceled_after) * 1ms, () => {
+          visit(Int(client.timeout) * 1ms) catch _ {}
+        })
+      }),
+      () => {
+        _ = tasks.sleep(Int(closes_at) * 1ms)
+        Connections.close()
+      },
+    )
+  )
+
+  expect Connections.take_answer.calls.size <= 2 * clients.size
+}
