@@ -17,7 +17,7 @@ type Job = open(Ticket) | check(Loan<Connection>) | retire(Ticket, Connection)
 type Answer = served(Loan<Connection>) | turned_away
 type Trouble = no_connection | broken
 
-const changed = tasks.Notify.new()
+const changed = tasks.Notify.new()  // This wakes the pool's task.
 
 // Tasks share the pool through this port. Each method runs with no other task in between.
 shared port Connections = Desk {
@@ -36,13 +36,15 @@ shared port Connections = Desk {
 
 type Desk {
   books: Pool<Connection>,
+  bells: Map<Request, tasks.Notify> = Map(),  // Each waiter has one, so an answer wakes no other.
   answers: Map<Request, Answer> = Map(),
   jobs: Deque<Job> = Deque(),
 }
 
-fn Desk.request(edit self, timeout: Duration) -> Request fails Closed {
+fn Desk.request(edit self, timeout: Duration, bell: tasks.Notify) -> Request fails Closed {
   now = Clock.monotonic()
   request = @books.request(timeout, now)
+  @bells[request] = bell
   @follow_up(now)
   request
 }
@@ -52,6 +54,7 @@ fn Desk.take_answer(edit self, request: Request) -> Answer? { @answers.swap_remo
 // A client that stops waiting may have just been served, and then its loan has to go back.
 fn Desk.withdraw(edit self, request: Request) {
   _ = @books.cancel(request)
+  _ = @bells.swap_remove(request)
   if @take_answer(request) is some(:served(loan)) { @finish_loan(loan, works: true) }
 }
 
@@ -94,7 +97,7 @@ fn Desk.give_up(edit self, ticket: Ticket) {
 }
 
 fn Desk.close(edit self) {
-  for request in @books.close() { @answers[request] = :turned_away }
+  for request in @books.close() { @answer(request, :turned_away) }
   @follow_up(Clock.monotonic())
 }
 
@@ -117,12 +120,15 @@ fn Desk.catch_up(edit self, now: MonotonicTime) {
       :open(ticket) => @jobs.push_back(:open(ticket))
       :check(loan) => @jobs.push_back(:check(loan))
       :retire(ticket, connection) => @jobs.push_back(:retire(ticket, connection))
-      :lend(request, loan) => @answers[request] = :served(loan)
-      :time_out(request) => @answers[request] = :turned_away
+      :lend(request, loan) => @answer(request, :served(loan))
+      :time_out(request) => @answer(request, :turned_away)
     }
-
-    changed.wake_all()
   }
+}
+
+fn Desk.answer(edit self, request: Request, take answer: Answer) {
+  @answers[request] = answer
+  @bells[request].wake_all()
 }
 
 fn Desk.time_to_wake(self) -> Duration {
@@ -178,10 +184,11 @@ fn connect() -> Connection? {
 
 // Calls `work` with a connection, which is used again only if `work` returns true.
 fn with_connection(timeout: Duration, work: fn(edit Connection) -> Bool) {
-  request = Connections.request(timeout)
+  bell = tasks.Notify.new()
+  request = Connections.request(timeout, bell)
   _place = PlaceInLine { request }
   :ok(:served(loan)) =
-    changed.wait_for_item(() => Connections.take_answer(request)) else fail Trouble.no_connection
+    bell.wait_for_item(() => Connections.take_answer(request)) else fail Trouble.no_connection
 
   if not use_loan(loan, work) { fail Trouble.broken }
 }
