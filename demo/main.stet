@@ -51,7 +51,8 @@ fn Desk.request(edit self, timeout: Duration, bell: tasks.Notify) -> Request fai
 
 fn Desk.take_answer(edit self, request: Request) -> Answer? { @answers.swap_remove(request) }
 
-// A client that stops waiting may have just been served, and then its loan has to go back.
+// Every request ends here. A client that stopped waiting may have just been served, and then its
+// loan has to go back.
 fn Desk.withdraw(edit self, request: Request) {
   _ = @books.cancel(request)
   _ = @bells.swap_remove(request)
@@ -137,7 +138,8 @@ fn Desk.time_to_wake(self) -> Duration {
 
 fn Desk.is_done(self) -> Bool { @books.is_closed and @books.size() == 0 }
 
-// Does the pool's jobs side by side, until it has been closed and is empty.
+// Does the pool's jobs side by side, until it has been closed and is empty. Stop it by
+// `Connections.close`, since canceling it leaves the connections open.
 fn look_after_pool() { tasks.workers(wait_for_job, do_job) }
 
 fn wait_for_job() -> tasks.Next<Job> {
@@ -153,6 +155,10 @@ fn wait_for_job() -> tasks.Next<Job> {
 // as soon as it has a ticket or a request, and their cleanups tell the pool.
 unique type Place { ticket: Ticket } cleanup Connections.give_up(ticket)
 unique type PlaceInLine { request: Request } cleanup Connections.withdraw(request)
+
+// Dropping a Connection doesn't close it. It can't have a cleanup that waits, since it's kept in
+// shared state, so this closes one whose borrower is stopped.
+unique type InUse { session: Int } cleanup Database.disconnect(session)
 
 fn do_job(take job: Job) {
   match take job {
@@ -171,7 +177,7 @@ fn do_job(take job: Job) {
   }
 }
 
-// If this returns none, it has left nothing open.
+// A session that comes after the time limit may not be ready, so it's closed.
 fn connect() -> Connection? {
   match Database.connect() {
     :connected(session) => return Connection { session }
@@ -192,10 +198,6 @@ fn with_connection(timeout: Duration, work: fn(edit Connection) -> Bool) {
 
   if not use_loan(loan, work) { fail Trouble.broken }
 }
-
-// Dropping a Connection doesn't close it. It can't have a cleanup that waits, since it's kept in
-// shared state, so this closes one whose borrower is stopped.
-unique type InUse { session: Int } cleanup Database.disconnect(session)
 
 // Calls `work` with a loan's connection, reports the loan, and returns whether it works.
 fn use_loan(take loan: Loan<Connection>, work: fn(edit Connection) -> Bool) -> Bool {
