@@ -13,6 +13,10 @@
   editing it, and code that may edit `loan.member` may also replace it. The pool can't compare values
   of any type, so rules 2 and 5 go by the ticket. Making the member read-only would stop swaps, but
   then no member could be edited while it's on loan.
+- **What if a caller reports a time from the future by mistake?** The pool's clock jumps there, and
+  stands still until real time catches up. Meanwhile a member can be lent past its real maximum age,
+  and a waiter can be served after its real deadline. The pool reads no clock, so it can't tell which
+  time was wrong. The alternative is to refuse a time that's far behind the latest, which needs a limit.
 
 ## Rules that must always hold
 1. The pool never has more members than its capacity, counting those being opened, checked or closed.
@@ -24,7 +28,7 @@
 
 ## Other rules
 - A time that's earlier than one already reported counts as that later one. So one time from the far
-  future ages every member and times out every waiter.
+  future ages every member and times out every waiter that the pool has then.
 - At `MonotonicTime.distant_future()` nothing is opened, and every request times out at once.
 - A timeout of 0 gets an idle member or times out at once, but starts an open if there's room. A
   negative one just times out.
