@@ -1,45 +1,72 @@
 # Notes
 
 ## Open questions about the spec
-- **When does a member's age start?** We count from the report that it opened, and not from the
-  order to open it. At exactly its maximum age it's already too old.
-- **What happens exactly at a deadline?** The waiter gets a member if one is ready at that instant,
-  and otherwise times out. After that instant it gets none, even if the pool was woken late. So
-  a timeout of 0 only works if `next` gets the request's own time. The alternative is to serve a late
-  waiter whenever a member was ready in time, and then a loan could come after its deadline.
-- **Is a loan from another pool an "unknown return"?** We say yes. The package has no source of
-  unique numbers, so the caller gives each pool an id, and pools that share one can't be told apart.
-- **Does a borrower have to return the same member?** We trust it to. Using a connection often means
-  editing it, and code that may edit `loan.member` may also replace it. The pool can't compare values
-  of any type, so rules 2 and 5 go by the ticket. Making the member read-only would stop swaps, but
-  then no member could be edited while it's on loan.
-- **What if a caller reports a time from the future by mistake?** The pool's clock jumps there, and
-  stands still until real time catches up. Meanwhile a member can be lent past its real maximum age,
-  and a waiter can be served after its real deadline. The pool reads no clock, so it can't tell which
-  time was wrong. The alternative is to refuse a time that's far behind the latest, which needs a limit.
+- **Is a member that's aging and due for a check renewed or checked first?** We order its replacement
+  first, and then check it. A member that's being checked isn't aging, so the other order would let
+  a slow check hold up the renewal.
+- **Does an idle limit of `forever` ever run out?** Stet's `forever` is about 31 years, and a maximum
+  age can be longer. We say that a limit of `forever` or more never does, so that the default retires
+  nothing that wasn't retired before.
 
 ## Rules that must always hold
+These hold with any settings.
 1. The pool never has more members than its capacity, counting those being opened, checked or closed.
 2. No member is ever with two borrowers.
 3. A repeated or unknown return is refused and changes nothing.
 4. Nobody jumps the queue: waiters are served in arrival order, unless they cancel or time out.
 5. A member past its maximum age is never lent, and one on loan is retired when it comes back.
 6. Nobody is forgotten: the pool asks to be woken as soon as it has something to do, and no sooner.
+7. Retiring a member early never leaves fewer than the minimum in service (idle, lent or being
+   checked), except one fewer to renew a full pool.
+8. Until it's closed, the pool never rests short of its minimum, counting opens under way, while it
+   has room and may open.
 
 ## Other rules
-- A time that's earlier than one already reported counts as that later one. So one time from the far
-  future ages every member and times out every waiter that the pool has then.
-- At `MonotonicTime.distant_future()` nothing is opened, and every request times out at once.
+### Time
+- A member's age counts from the report that it opened. At exactly its maximum age it's too old.
+- At its deadline, a waiter gets a member if one is ready, and otherwise times out. After that instant
+  it gets none, even if the pool was woken late.
 - A timeout of 0 gets an idle member or times out at once, but starts an open if there's room. A
   negative one just times out.
-- Of the idle members, the one whose check or expiry is furthest off is lent. That's usually the one
-  that was used last.
+- A time that's earlier than one already reported counts as that later one. So one time from the far
+  future ages every member and times out every waiter that the pool has then, and the pool's clock
+  stands still until real time catches up.
+- At `MonotonicTime.distant_future()` nothing is opened, whatever the minimum, and every request times
+  out at once. The pool doesn't ask to be woken then for an open.
+
+### Loans
+- A loan from another pool is an unknown return. Pools are told apart by the ids that the caller gives.
+- A borrower is trusted to return the same member, so rules 2 and 5 go by the ticket.
+- A member is used when it's reported as opened and when a borrower gives it back, and not when it
+  passes a check. The most recently used of the idle members that may be lent is lent.
 - A member whose check is due isn't lent until it passes, except to a request that arrived before the
   check fell due. Being opened or given back counts as passing.
+
+### Opening
+- The minimum is from 0 to the capacity. While those in service and those being opened are together
+  fewer, the pool opens another if there's room. A new pool with a minimum asks to be woken at once.
 - One member is opened for each waiter, room permitting. A member that's being checked isn't counted
   on, so a slow check can lead to another open.
+- An open counts toward both the minimum and a waiter, whichever it was ordered for.
 - An open that's under way isn't called off when its waiter leaves. The member becomes idle.
+- Opens are failing from a failed open until one succeeds. Meanwhile every open waits for the pause,
+  and goes alone. Those for the minimum or for renewal are retried with nobody waiting.
 - An open that fails during a pause doesn't lengthen it, and any success ends it. Pauses have no
   jitter, and a failed check or a discarded member doesn't cause one.
 - No pause is longer than `longest_retry_pause`, even if `first_retry_pause` is.
+
+### Retiring
+- The idle limit is more than 0. An idle member that has gone unused for at least that long is retired,
+  longest unused first, but only while more than the minimum are in service.
+- The renewal lead is at least 0, and less than the maximum age. An idle member is aging once it's
+  within the lead of that age, that instant included, and can still be lent.
+- While a member is aging and none is being opened or closed, the oldest aging one is retired if the
+  pool is full, or if more than the minimum are in service and opens aren't failing. Otherwise another
+  is opened, and the old one serves meanwhile.
+- A member that can be lent to a waiter isn't retired early, and one that can be retired isn't checked.
+- Discarded and too old members are retired first, then aging ones, then unused ones.
+- Of members that tie for oldest or for last use, the one whose open was ordered first is retired first
+  and lent last.
 - A member that's discarded or too old counts as idle until `next` retires it.
+- A closed pool opens nothing and retires everything, whatever the minimum.
+- Settings outside their ranges can't be built. That's a compile error or a panic, as for the capacity.
