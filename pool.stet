@@ -205,13 +205,14 @@ pub fn Pool.opened(edit self, ticket: Ticket, take member: T, now: MonotonicTime
       and @clock == max(old @clock, now)
       and @expiry(ticket) == @clock + @settings.max_age
       and @check_time(ticket) == @clock + @settings.check_after
+      and @last_use(ticket) == @clock
       and not @are_opens_failing()
   }
 
   if @members.status_of(ticket) is not some(:opening) { fail :member(member) }
   @clock = max(@clock, now)
   @retry.note_success()
-  @shelve(ticket, member, expires_at: @clock + @settings.max_age)
+  @shelve(ticket, member, expires_at: @clock + @settings.max_age, used_at: @clock)
 }
 
 // Reports that an `:open` failed, and left nothing to close. The waiters keep their places, and
@@ -244,9 +245,15 @@ pub fn Pool.give_back(edit self, take loan: Loan<T>, now: MonotonicTime) fails R
       and @clock == max(old @clock, now)
   }
 
+  // Passing a check isn't use.
+  spec was_lent = (old self).members.status_of(ticket) == :lent
+  claim if succeeds and was_lent { @last_use(ticket) == @clock }
+  claim if succeeds and not was_lent { @last_use(ticket) == (old self).last_use(ticket) }
+
   record = @members.record_of_loan(loan.ticket) else fail :loan(loan)
   @clock = max(@clock, now)
-  @shelve(loan.ticket, take loan.member, record.expires_at)
+  used_at = if record.status is :lent { @clock } else { record.used_at }
+  @shelve(loan.ticket, take loan.member, record.expires_at, used_at)
 }
 
 // Returns a member that's broken, from a `:lend` or a `:check`. It's retired, and never lent again.
@@ -261,8 +268,8 @@ pub fn Pool.discard(edit self, take loan: Loan<T>) fails Refused<T> {
       and @awaits_retirement(ticket)
   }
 
-  if @members.record_of_loan(loan.ticket) is none { fail :loan(loan) }
-  @shelve(loan.ticket, take loan.member, already_expired)
+  record = @members.record_of_loan(loan.ticket) else fail :loan(loan)
+  @shelve(loan.ticket, take loan.member, already_expired, record.used_at)
 }
 
 // Reports that a loan's member is closed and won't come back, as when its borrower crashed and
@@ -320,7 +327,7 @@ pub fn Pool.next(edit self, now: MonotonicTime) -> Action<T>? {
     some(:check(loan)) => @has_handed_out(loan.ticket, loan.member, :checking, old self)
     some(:lend(_, loan)) => @has_handed_out(loan.ticket, loan.member, :lent, old self)
     some(:retire(ticket, member)) => @has_handed_out(ticket, member, :closing, old self)
-    some(:time_out(_)) | none => identical(@members, old @members)
+    some(:time_out(_)) | none => @members.has_same_members(old @members)
   }
 
   // The waiter that's served is the first in line, and is in time. The member isn't too old.
@@ -386,7 +393,9 @@ pub fn Pool.next(edit self, now: MonotonicTime) -> Action<T>? {
   claim if result is none { @has_nothing_overdue() }
 
   @clock = max(@clock, now)
-  if @possible_loan() is some((number, id)) {
+  if @waiters.front() is some((number, waiter))
+      and @clock <= waiter.deadline
+      and @members.choose(waiter.arrived_at, @clock) is some(id) {
     _ = @waiters.leave(number)
     return :lend(Request { pool_id: @id, number }, @members.hand_out(id, :lent))
   }
@@ -396,13 +405,13 @@ pub fn Pool.next(edit self, now: MonotonicTime) -> Action<T>? {
     return @time_out(number)
   }
 
-  if @members.first_due() is some((id, record)) {
-    if @is_closed or record.expires_at <= @clock {
-      loan = @members.hand_out(id, :closing)
-      return :retire(loan.ticket, take loan.member)
-    }
+  if @members.oldest() is some((id, record)) and (@is_closed or record.expires_at <= @clock) {
+    loan = @members.hand_out(id, :closing)
+    return :retire(loan.ticket, take loan.member)
+  }
 
-    if record.check_at <= @clock { return :check(@members.hand_out(id, :checking)) }
+  if @members.earliest_check() is some((time, id)) and time <= @clock {
+    return :check(@members.hand_out(id, :checking))
   }
 
   // At the end of time a new member is too old at once and a pause has no length, so one open would
@@ -422,23 +431,17 @@ pub fn Pool.next(edit self, now: MonotonicTime) -> Action<T>? {
 // Returns when `next` will have something to do, or none if that takes another report. If it has
 // something already, this is the latest time that has been reported.
 pub fn Pool.wake_time(self) -> MonotonicTime? {
-  if @possible_loan() is not none { return @clock }
   deadline = @waiters.earliest_deadline()?.0
-  member_due =
-    @members.first_due().map(((_, record)) => if @is_closed { @clock } else { record.due_at() })
-  max(@clock, try earlier(earlier(deadline, member_due), @next_open_at()))
+  max(@clock, try earlier(earlier(deadline, @next_upkeep_at()), @next_open_at()))
 }
 
-// Returns the number of the first waiter and the id of a member for it, if it can be served now.
-// The member is the one that's due last, which is usually the one that was used most recently.
-fn Pool.possible_loan(self) -> (Int, Int)? {
-  (number, waiter) = try @waiters.front()
-  (id, record) = try @members.last_due()
-  if @clock > waiter.deadline or @clock >= record.expires_at { return none }
+// Returns when something has to be done about an idle member.
+fn Pool.next_upkeep_at(self) -> MonotonicTime? {
+  (_, oldest) = try @members.oldest()
 
-  // This goes by the waiter's arrival and not by the clock. Otherwise a short `check_after` could
-  // run out between each check and the call of `next`, and the member would never be lent.
-  if waiter.arrived_at < record.check_at { (number, id) } else { none }
+  // If a member can't go to a waiter, then it's overdue or the waiter is late.
+  if @is_closed or @waiters.front() is not none { return @clock }
+  earlier(oldest.expires_at, @members.earliest_check()?.0)
 }
 
 // Returns when to open a member, if there's room and a waiter that nothing is being opened for. A
@@ -449,10 +452,16 @@ fn Pool.next_open_at(self) -> MonotonicTime? {
 }
 
 // Makes a member idle, and schedules its check.
-fn Pool.shelve(edit self, ticket: Ticket, take member: T, expires_at: MonotonicTime) {
+fn Pool.shelve(
+  edit self,
+  ticket: Ticket,
+  take member: T,
+  expires_at: MonotonicTime,
+  used_at: MonotonicTime,
+) {
   proved require @members.status_of(ticket) is not none
 
-  @members.take_in(ticket.member_id, member, expires_at, @clock + @settings.check_after)
+  @members.take_in(ticket.member_id, member, expires_at, @clock + @settings.check_after, used_at)
 }
 
 fn Pool.time_out(edit self, number: Int) -> Action<T> {
@@ -532,6 +541,11 @@ spec fn Pool.expiry(self, ticket: Ticket) -> MonotonicTime? {
 // When a ticket's member is due for a check, if it's left idle.
 spec fn Pool.check_time(self, ticket: Ticket) -> MonotonicTime? {
   @members.get(ticket.member_id)?.check_at
+}
+
+// When a ticket's member was opened, or last came back from a borrower.
+spec fn Pool.last_use(self, ticket: Ticket) -> MonotonicTime? {
+  @members.get(ticket.member_id)?.used_at
 }
 
 // Whether no waiter is late, and no idle member is too old, due for a check or wanted by a waiter.

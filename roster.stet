@@ -23,31 +23,48 @@ pub data Record {
   turn: Int = 0,  // This goes up whenever the member comes in, which voids its ticket.
   expires_at: MonotonicTime = MonotonicTime.distant_future(),
   check_at: MonotonicTime = MonotonicTime.distant_future(),
+  used_at: MonotonicTime = MonotonicTime.distant_past(),
 }
 
-// When an idle member can't be left alone any longer.
-pub fn Record.due_at(self) -> MonotonicTime { min(@expires_at, @check_at) }
+// The keys are one of an idle member's times and its id, so ties go by the order of the opens.
+type Index<V: Owned> = SortedMap<(MonotonicTime, Int), V>
 
 pub type Roster<T: Owned> {
   pub readonly pool_id: Int,
   records: Map<Int, Record> = Map(),  // The keys are member ids, which are never used again.
-  idle: SortedMap<(MonotonicTime, Int), T> = SortedMap.new(),  // The keys are (due_at, member id).
+  by_age: Index<T> = SortedMap.new(),
+  by_check: Index<()> = SortedMap.new(),
+
+  // These two are by last use, and each idle member is in one of them. A member that turns out to
+  // be unfit to lend is set aside, so that it's only looked at once however many are waiting.
+  on_offer: Index<()> = SortedMap.new(),
+  set_aside: Index<()> = SortedMap.new(),
+
   next_id: Int = 0,
   pub readonly opening: Int = 0,
 }
   claim @opening == @records.values().count(record => record.status is :opening)
   claim every id, _ in @records { id < @next_id }
 
-  // The members in `idle` are exactly those whose records say so.
-  claim @idle.is_valid()
+  // The members in the indexes are exactly those whose records say that they're idle.
+  claim @by_age.is_valid() and @by_check.is_valid()
+  claim @on_offer.is_valid() and @set_aside.is_valid()
   claim every id, record in @records {
-    if record.status is :idle { @idle.has((record.due_at(), id)) }
+    if record.status is :idle {
+      @by_age.has((record.expires_at, id))
+        and @by_check.has((record.check_at, id))
+        and @on_offer.has((record.used_at, id)) != @set_aside.has((record.used_at, id))
+    }
   }
-  claim every entry in @idle.entries() {
-    @records.get(entry.key.1) is some(record)
-      and record.status is :idle
-      and record.due_at() == entry.key.0
-  }
+  claim every entry in @by_age.entries() { idle(@records, entry.key.1)?.expires_at == entry.key.0 }
+  claim every entry in @by_check.entries() { idle(@records, entry.key.1)?.check_at == entry.key.0 }
+  claim every entry in @on_offer.entries() { idle(@records, entry.key.1)?.used_at == entry.key.0 }
+  claim every entry in @set_aside.entries() { idle(@records, entry.key.1)?.used_at == entry.key.0 }
+
+spec fn idle(records: Map<Int, Record>, id: Int) -> Record? {
+  record = try records.get(id)
+  if record.status is :idle { record } else { none }
+}
 
 pub fn Roster.new(pool_id: Int) -> Roster<T> { Roster { pool_id } }
 
@@ -79,7 +96,7 @@ pub fn Roster.record_of_loan(self, ticket: Ticket) -> Record? {
 // Returns the value that's kept for a member, if it's idle.
 pub spec fn Roster.value_of(self, id: Int) -> T? {
   record = try @records.get(id)
-  try @idle.get((record.due_at(), id))
+  try @by_age.get((record.expires_at, id))
 }
 
 // Whether a ticket's member has come in or gone since the ticket was issued.
@@ -98,16 +115,40 @@ pub spec fn Roster.differs_only_in(self, id: Int, before: Roster<T>) -> Bool {
   }
 }
 
-// Returns the idle member that's due first, with its id.
-pub fn Roster.first_due(self) -> (Int, Record)? {
-  id = (try @idle.first()).key.1
+// Whether every member is as it was `before`.
+pub spec fn Roster.has_same_members(self, before: Roster<T>) -> Bool {
+  every id: Int {
+    @get(id) == before.get(id) and identical(@value_of(id), before.value_of(id))
+  }
+}
+
+// Returns the oldest idle member, with its id.
+pub fn Roster.oldest(self) -> (Int, Record)? {
+  id = (try @by_age.first()).key.1
   (id, @records[id])
 }
 
-// Returns the idle member that's due last, with its id.
-pub fn Roster.last_due(self) -> (Int, Record)? {
-  id = (try @idle.last()).key.1
-  (id, @records[id])
+// Returns the earliest time that an idle member is due for a check, with its id.
+pub fn Roster.earliest_check(self) -> (MonotonicTime, Int)? { (try @by_check.first()).key }
+
+// Whether a member may be lent now to a request that arrived at `asked_at`. Its check goes by the
+// arrival and not by the clock. Otherwise a short interval could run out between each check and the
+// next chance to lend, and the member would never be lent.
+fn Record.is_fit(self, asked_at: MonotonicTime, now: MonotonicTime) -> Bool {
+  now < @expires_at and asked_at < @check_at
+}
+
+// Returns the id of the most recently used idle member that's fit to lend. Those that it passes
+// over aren't offered again until they've been out, so neither time may go back from call to call.
+pub fn Roster.choose(edit self, asked_at: MonotonicTime, now: MonotonicTime) -> Int? {
+  loop {
+    decreases @on_offer.size
+
+    key = (try @on_offer.last()).key
+    if @records[key.1].is_fit(asked_at, now) { return key.1 }
+    _ = @on_offer.remove(key)
+    _ = @set_aside.put(key, ())
+  }
 }
 
 // Adds a member that's yet to be opened.
@@ -126,14 +167,17 @@ pub fn Roster.take_in(
   take member: T,
   expires_at: MonotonicTime,
   check_at: MonotonicTime,
+  used_at: MonotonicTime,
 ) {
   proved require @get(id) is some(current) and current.status is not :idle
 
   edit record = @records[id]
   if record.status is :opening { @opening -= 1 }
   turn = record.turn.checked_add(1) else panic("no member is lent 2^63 times")
-  record = Record { status: :idle, turn, expires_at, check_at }
-  _ = @idle.put((record.due_at(), id), member)
+  record = Record { status: :idle, turn, expires_at, check_at, used_at }
+  _ = @by_age.put((expires_at, id), member)
+  _ = @by_check.put((check_at, id), ())
+  _ = @on_offer.put((used_at, id), ())
 }
 
 // Hands an idle member out, for the purpose that `status` names.
@@ -141,7 +185,9 @@ pub fn Roster.hand_out(edit self, id: Int, status: Status) -> Loan<T> {
   proved require @get(id)?.status == :idle, status is :checking | :lent | :closing
 
   edit record = @records[id]
-  member = @idle.remove((record.due_at(), id)) else panic("an idle member's value is kept")
+  member = @by_age.remove((record.expires_at, id)) else panic("an idle member's value is kept")
+  _ = @by_check.remove((record.check_at, id))
+  if @on_offer.remove((record.used_at, id)) is none { _ = @set_aside.remove((record.used_at, id)) }
   record.status = status
   Loan { ticket: Ticket { pool_id: @pool_id, member_id: id, turn: record.turn }, member }
 }

@@ -21,6 +21,7 @@ data Member {
   job: Int,
   opened_at: Duration = 0s,
   worked_at: Duration = 0s,
+  used_at: Duration = 0s,
   is_broken: Bool = false,
 }
 
@@ -60,19 +61,25 @@ fn Model.waiting(self) -> List<Int> {
 
 fn Model.decide(self, now: Duration) -> Decision? {
   waiting = @waiting()
-  idle = List
-    .filled_by(@members.size, n => n)
-    .filter(n => @members[n].status == :idle)
-    .sorted_by(n => min(@expiry(n), @check_time(n)))
 
-  if waiting.first() is some(w) and idle.last() is some(m) and now <= @waiters[w].deadline {
-    if @waiters[w].arrived_at < @check_time(m) and now < @expiry(m) { return :lend(w, m) }
+  // Sorts are stable, so ties stay in the order of the opens.
+  idle = List.filled_by(@members.size, n => n).filter(n => @members[n].status == :idle)
+  by_age = idle.sorted_by(m => @expiry(m))
+  by_use = idle.sorted_by(m => @members[m].used_at)
+
+  if waiting.first() is some(w) and now <= @waiters[w].deadline {
+    for m in by_use.reversed() {
+      if @waiters[w].arrived_at < @check_time(m) and now < @expiry(m) { return :lend(w, m) }
+    }
   }
 
   urgent = waiting.sorted_by(w => @waiters[w].deadline).get(0)
   if urgent is some(w) and @waiters[w].deadline < now { return :time_out(w) }
-  for m in idle {
+  for m in by_age {
     if @is_closed or now >= @expiry(m) { return :retire(m) }
+  }
+
+  for m in idle.sorted_by(m => @check_time(m)) {
     if now >= @check_time(m) { return :check(m) }
   }
 
@@ -239,6 +246,7 @@ fn World.report(edit self, number: Int, report: Report) {
 fn Model.accept(edit self, m: Int, report: Report, time: Duration) {
   now = if report is :opened | :open_failed | :give_back { @hear(time) } else { @clock }
   edit member = @members[m]
+  if report is :opened or (report is :give_back and member.status == :lent) { member.used_at = now }
   member.status = if report is :opened | :give_back | :discard { :idle } else { none }
   member.worked_at = now
   member.is_broken = report is :discard
