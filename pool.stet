@@ -33,7 +33,10 @@ pub data Settings {
   // Opening pauses after a failure. Each pause is twice the last, until an open succeeds.
   first_retry_pause: Interval = 100ms,
   longest_retry_pause: Interval = 10s,
-}
+
+  // This many members are kept in service, which is idle, lent or being checked.
+  minimum: Int = 0,
+} where 0 <= minimum <= capacity
 
 // Stands for one borrower's place in line. Use it as a key to find who is waiting.
 pub type Request { pool_id: Int, number: Int }
@@ -137,10 +140,11 @@ pub unique type Pool<T: Owned> {
   }
 
 // Returns an empty pool. It tells its own loans from other pools' by `id`, so give each pool a
-// different one, such as `Random.below(1 << 62)`.
+// different one, such as `Random.below(1 << 62)`. If it has a minimum, call `next` straight away.
 pub fn Pool.new(id: Int, settings: Settings) -> Pool<T> {
   claim result.id == id and result.settings == settings and not result.is_closed
   claim result.size() == 0 and result.waiting() == 0 and not result.are_opens_failing()
+  claim if settings.minimum > 0 { result.wake_time() == MonotonicTime.distant_past() }
 
   retry = Retry.new(settings.first_retry_pause, settings.longest_retry_pause)
   Pool { id, settings, members: Roster.new(id), retry }
@@ -216,7 +220,7 @@ pub fn Pool.opened(edit self, ticket: Ticket, take member: T, now: MonotonicTime
 }
 
 // Reports that an `:open` failed, and left nothing to close. The waiters keep their places, and
-// it's tried again after a pause if any of them are left.
+// it's tried again after a pause if a member is still wanted.
 pub fn Pool.open_failed(edit self, ticket: Ticket, now: MonotonicTime) fails Refused<T> {
   claim fails == ((old self).members.status_of(ticket) != :opening)
   claim if fails { fails :ticket(returned) and returned == ticket }
@@ -385,6 +389,11 @@ pub fn Pool.next(edit self, now: MonotonicTime) -> Action<T>? {
     }
   }
 
+  // The pool never rests short of its minimum, counting opens under way, while it may open.
+  claim if result is none and @may_open(@clock) {
+    @serving() + @count(:opening) >= @settings.minimum
+  }
+
   // A closed pool does nothing but retire its members.
   claim if @is_closed { result is none | some(:retire(_, _)) }
 
@@ -414,11 +423,7 @@ pub fn Pool.next(edit self, now: MonotonicTime) -> Action<T>? {
     return :check(@members.hand_out(id, :checking))
   }
 
-  // At the end of time a new member is too old at once and a pause has no length, so one open would
-  // only lead to another.
-  if @next_open_at() is some(time) and time <= @clock < end_of_time {
-    return :open(@members.start_opening())
-  }
+  if @next_open_at() is some(time) and time <= @clock { return :open(@members.start_opening()) }
 
   // This comes after opening, or a pool whose requests all had no time to wait would stay empty.
   if @waiters.earliest_deadline() is some((deadline, number)) and deadline == @clock {
@@ -444,11 +449,18 @@ fn Pool.next_upkeep_at(self) -> MonotonicTime? {
   earlier(oldest.expires_at, @members.earliest_check()?.0)
 }
 
-// Returns when to open a member, if there's room and a waiter that nothing is being opened for. A
-// check isn't counted on to supply a member, since checking a dead connection can take a long time.
+// Returns when to open a member, if there's room and the opens under way aren't enough for the
+// waiters or the minimum. A check isn't counted on to supply a waiter, since checking a dead
+// connection can take a long time.
 fn Pool.next_open_at(self) -> MonotonicTime? {
-  if @waiters.size() <= @members.opening or @members.size() >= @settings.capacity { return none }
-  @retry.next_open_at(@members.opening)
+  if @is_closed or @members.size() >= @settings.capacity { return none }
+  is_short = @members.size() - @members.closing < @settings.minimum
+  if not is_short and @waiters.size() <= @members.opening { return none }
+  time = max(@clock, try @retry.next_open_at(@members.opening))
+
+  // At the end of time a new member is too old at once and a pause has no length, so one open would
+  // only lead to another.
+  if time < end_of_time { time } else { none }
 }
 
 // Makes a member idle, and schedules its check.
@@ -459,7 +471,7 @@ fn Pool.shelve(
   expires_at: MonotonicTime,
   used_at: MonotonicTime,
 ) {
-  proved require @members.status_of(ticket) is not none
+  proved require @members.status_of(ticket) is some(:opening | :checking | :lent)
 
   @members.take_in(ticket.member_id, member, expires_at, @clock + @settings.check_after, used_at)
 }
@@ -496,11 +508,21 @@ internal spec fn Pool.is_done_with(self, request: Request) -> Bool {
 // Whether an open has failed, and none has succeeded since.
 internal spec fn Pool.are_opens_failing(self) -> Bool { @retry.pauses > 0 }
 
-// Whether there's room, and a waiter that nothing is being opened for. After a failure, opens wait
-// for the pause to end, and go one at a time. None is owed at the end of time.
+// Counts the members that are idle, lent or being checked.
+spec fn Pool.serving(self) -> Int { @size() - @count(:opening) - @count(:closing) }
+
+// Whether a member may be opened, and the opens under way aren't enough for the waiters or the
+// minimum.
 spec fn Pool.owes_open(self, now: MonotonicTime) -> Bool {
-  @size() < @settings.capacity
-    and @count(:opening) < @waiting()
+  @may_open(now)
+    and (@count(:opening) < @waiting() or @serving() + @count(:opening) < @settings.minimum)
+}
+
+// Whether there's room, and nothing to stop an open. After a failure, opens wait for the pause to
+// end, and go one at a time. None is allowed at the end of time.
+spec fn Pool.may_open(self, now: MonotonicTime) -> Bool {
+  not @is_closed
+    and @size() < @settings.capacity
     and now < MonotonicTime.distant_future()
     and if @are_opens_failing() { @retry.paused_until <= now and @count(:opening) == 0 }
 }

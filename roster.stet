@@ -42,8 +42,10 @@ pub type Roster<T: Owned> {
 
   next_id: Int = 0,
   pub readonly opening: Int = 0,
+  pub readonly closing: Int = 0,
 }
   claim @opening == @records.values().count(record => record.status is :opening)
+  claim @closing == @records.values().count(record => record.status is :closing)
   claim every id, _ in @records { id < @next_id }
 
   // The members in the indexes are exactly those whose records say that they're idle.
@@ -73,6 +75,7 @@ pub fn Roster.size(self) -> Size { @records.size }
 
 pub fn Roster.count(self, status: Status) -> Int {
   claim if status is :opening { result == @opening }
+  claim if status is :closing { result == @closing }
 
   @records.count((_, record) => record.status == status)
 }
@@ -169,7 +172,7 @@ pub fn Roster.take_in(
   check_at: MonotonicTime,
   used_at: MonotonicTime,
 ) {
-  proved require @get(id) is some(current) and current.status is not :idle
+  proved require @get(id) is some(current) and current.status is :opening | :checking | :lent
 
   edit record = @records[id]
   if record.status is :opening { @opening -= 1 }
@@ -189,6 +192,7 @@ pub fn Roster.hand_out(edit self, id: Int, status: Status) -> Loan<T> {
   _ = @by_check.remove((record.check_at, id))
   if @on_offer.remove((record.used_at, id)) is none { _ = @set_aside.remove((record.used_at, id)) }
   record.status = status
+  if status is :closing { @closing += 1 }
   Loan { ticket: Ticket { pool_id: @pool_id, member_id: id, turn: record.turn }, member }
 }
 
@@ -196,5 +200,7 @@ pub fn Roster.hand_out(edit self, id: Int, status: Status) -> Loan<T> {
 pub fn Roster.remove(edit self, id: Int) {
   proved require @get(id) is some(current) and current.status is not :idle
 
-  if @records.swap_remove(id)?.status == :opening { @opening -= 1 }
+  status = @records.swap_remove(id)?.status
+  if status == :opening { @opening -= 1 }
+  if status == :closing { @closing -= 1 }
 }

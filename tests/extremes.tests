@@ -28,3 +28,15 @@ test "at the end of time, a waiter times out even if there's room to open a memb
   expect_time_out(edit names, request, 0s)
   expect_rest(edit names, 0s, until: none)
 }
+
+test "the minimum isn't opened at the end of time, or after a pause that lasts until then" {
+  end = MonotonicTime.distant_future()
+  var names = Pool<Text>.new(1, Settings { capacity: 1, max_age: 1h, minimum: 1 })
+  if each(false, true) {
+    some(:open(ticket)) = names.next(end - 1us) else panic("expected an open")
+    names.open_failed(ticket, end - 1us)
+    expect names.wake_time() is none
+  }
+
+  expect names.next(end) is none and names.wake_time() is none
+}

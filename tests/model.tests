@@ -31,7 +31,8 @@ type Decision = open | check(Int) | lend(Int, Int) | retire(Int) | time_out(Int)
 
 data Model {
   settings: Settings,
-  clock: Duration = 0s,  // The latest time in any call that wasn't refused.
+  // The latest time in any call that wasn't refused. Before the first, it's the earliest there is.
+  clock: Duration = MonotonicTime.distant_past() - at(0s),
   members: List<Member> = [],
   waiters: List<Waiter> = [],
   pause: Duration? = none,
@@ -52,6 +53,8 @@ fn Model.hear(edit self, time: Duration) -> Duration {
 }
 
 fn Model.count(self, status: Status) -> Int { @members.count(member => member.status == status) }
+
+fn Model.in_service(self) -> Int { @count(:idle) + @count(:lent) + @count(:checking) }
 
 fn Model.size(self) -> Int { @members.count(member => member.status is not none) }
 
@@ -83,9 +86,15 @@ fn Model.decide(self, now: Duration) -> Decision? {
     if now >= @check_time(m) { return :check(m) }
   }
 
-  may_try = @pause is none or (now >= @paused_until and @count(:opening) == 0)
-  if may_try and waiting.size > @count(:opening) and @size() < @settings.capacity { return :open }
+  is_short = @in_service() + @count(:opening) < @settings.minimum
+  if (is_short or waiting.size > @count(:opening)) and @may_open(now) { return :open }
   if urgent is some(w) and @waiters[w].deadline == now { :time_out(w) } else { none }
+}
+
+fn Model.may_open(self, now: Duration) -> Bool {
+  not @is_closed
+    and @size() < @settings.capacity
+    and (@pause is none or (now >= @paused_until and @count(:opening) == 0))
 }
 
 // Finds the time to wake by trying every second, for longer than any finite interval or timeout.
@@ -299,6 +308,23 @@ test "the pool agrees with the model under any settings" (
     check_after: interval(check_after),
     first_retry_pause: interval(pauses.0),
     longest_retry_pause: interval(pauses.1),
+  })
+}
+
+type Minimum = Int where 0 <= it <= 4
+
+test "the pool agrees with the model as it keeps members ready and lets them go" (
+  capacity: SmallCapacity,
+  minimum: Minimum,
+  max_age: Seconds?,
+  check_after: Seconds?,
+  seed: u64,
+) {
+  run_and_shut_down(seed, 300, Settings {
+    ..usual_settings(capacity),
+    max_age: interval(max_age),
+    check_after: interval(check_after),
+    minimum: minimum % (capacity + 1),
   })
 }
 

@@ -27,6 +27,7 @@ test "a caller that does each job on the spot soon has nothing left to do" (
   max_age: Length,
   check_after: Length,
   pause: Length,
+  minimum: Few?,
   rounds: List<Round>,
 ) {
   var books = Pool<Int>.new(1, Settings {
@@ -35,6 +36,7 @@ test "a caller that does each job on the spot soon has nothing left to do" (
     check_after: check_after.value,
     first_retry_pause: pause.value,
     longest_retry_pause: pause.value,
+    minimum: min(minimum else 0, capacity),
   })
 
   for round in rounds {
@@ -46,6 +48,9 @@ test "a caller that does each job on the spot soon has nothing left to do" (
 
     // Anyone who is left is waiting for a pause to end, and the pool will wake for them.
     expect books.waiting() == 0 or books.wake_time() is some(time) and time > round.time.value
+
+    // Nor does it ask to be woken for nothing.
+    if books.wake_time() is some(time) { expect time > round.time.value }
   }
 }
 
@@ -53,7 +58,8 @@ fn work_until_rest(edit books: Pool<Int>, round: Round) {
   now = round.time.value
 
   // At worst, each member is checked and retired, and each waiter's is opened, lent and retired.
-  for _ in 0..=2 * books.size() + 3 * books.waiting() {
+  // Then the minimum is made up.
+  for _ in 0..=2 * books.size() + 3 * books.waiting() + books.settings.minimum {
     match books.next(now) else return {
       :open(ticket) if round.opens_work => books.opened(ticket, 0, now)
       :open(ticket) => books.open_failed(ticket, now)
