@@ -36,6 +36,10 @@ pub data Settings {
 
   // This many members are kept in service, which is idle, lent or being checked.
   minimum: Int = 0,
+
+  // Above the minimum, a member is retired once it has gone this long without being opened or given
+  // back by a borrower.
+  idle_limit: Interval = forever,
 } where 0 <= minimum <= capacity
 
 // Stands for one borrower's place in line. Use it as a key to find who is waiting.
@@ -358,7 +362,14 @@ pub fn Pool.next(edit self, now: MonotonicTime) -> Action<T>? {
 
   // A member is only retired for a reason.
   claim if result is some(:retire(ticket, _)) {
-    @is_closed or (old self).is_too_old(ticket, @clock)
+    @is_closed or (old self).is_too_old(ticket, @clock) or (old self).is_spare(ticket, @clock)
+  }
+
+  // Retiring a member early never leaves fewer than the minimum in service.
+  claim if result is some(:retire(ticket, _))
+      and not @is_closed
+      and not (old self).is_too_old(ticket, @clock) {
+    @serving() >= @settings.minimum
   }
 
   // A member is only checked when that's due, and isn't lent unchecked to a request made since.
@@ -415,9 +426,10 @@ pub fn Pool.next(edit self, now: MonotonicTime) -> Action<T>? {
   }
 
   if @members.oldest() is some((id, record)) and (@is_closed or record.expires_at <= @clock) {
-    loan = @members.hand_out(id, :closing)
-    return :retire(loan.ticket, take loan.member)
+    return @retire(id)
   }
+
+  if @next_spare() is some((time, id)) and time <= @clock { return @retire(id) }
 
   if @members.earliest_check() is some((time, id)) and time <= @clock {
     return :check(@members.hand_out(id, :checking))
@@ -446,7 +458,15 @@ fn Pool.next_upkeep_at(self) -> MonotonicTime? {
 
   // If a member can't go to a waiter, then it's overdue or the waiter is late.
   if @is_closed or @waiters.front() is not none { return @clock }
-  earlier(oldest.expires_at, @members.earliest_check()?.0)
+  earlier(earlier(oldest.expires_at, @members.earliest_check()?.0), @next_spare()?.0)
+}
+
+// Returns when a member will be retired for going unused, with its id.
+fn Pool.next_spare(self) -> (MonotonicTime, Int)? {
+  // `forever` is only 31 years, and the default mustn't cut a longer life short.
+  if @settings.idle_limit >= forever or @members.in_service() <= @settings.minimum { return none }
+  (used_at, id) = try @members.longest_unused()
+  (used_at + @settings.idle_limit, id)
 }
 
 // Returns when to open a member, if there's room and the opens under way aren't enough for the
@@ -454,7 +474,7 @@ fn Pool.next_upkeep_at(self) -> MonotonicTime? {
 // connection can take a long time.
 fn Pool.next_open_at(self) -> MonotonicTime? {
   if @is_closed or @members.size() >= @settings.capacity { return none }
-  is_short = @members.size() - @members.closing < @settings.minimum
+  is_short = @members.in_service() + @members.opening < @settings.minimum
   if not is_short and @waiters.size() <= @members.opening { return none }
   time = max(@clock, try @retry.next_open_at(@members.opening))
 
@@ -474,6 +494,13 @@ fn Pool.shelve(
   proved require @members.status_of(ticket) is some(:opening | :checking | :lent)
 
   @members.take_in(ticket.member_id, member, expires_at, @clock + @settings.check_after, used_at)
+}
+
+fn Pool.retire(edit self, id: Int) -> Action<T> {
+  proved require @members.get(id)?.status == :idle
+
+  loan = @members.hand_out(id, :closing)
+  :retire(loan.ticket, take loan.member)
 }
 
 fn Pool.time_out(edit self, number: Int) -> Action<T> {
@@ -545,6 +572,14 @@ internal spec fn Pool.has_no_idle_member(self) -> Bool {
 
 internal spec fn Pool.is_too_old(self, ticket: Ticket, now: MonotonicTime) -> Bool {
   @expiry(ticket) is some(time) and time <= now
+}
+
+// Whether a member has gone unused for the idle limit, and the minimum can do without it.
+spec fn Pool.is_spare(self, ticket: Ticket, now: MonotonicTime) -> Bool {
+  @serving() > @settings.minimum
+    and @settings.idle_limit < forever
+    and @last_use(ticket) is some(time)
+    and time + @settings.idle_limit <= now
 }
 
 internal spec fn Pool.awaits_retirement(self, ticket: Ticket) -> Bool {

@@ -73,6 +73,9 @@ pub fn Roster.new(pool_id: Int) -> Roster<T> { Roster { pool_id } }
 // Counts all the members, whatever they're doing.
 pub fn Roster.size(self) -> Size { @records.size }
 
+// Counts the members that are idle, lent or being checked.
+pub fn Roster.in_service(self) -> Int { @size() - @opening - @closing }
+
 pub fn Roster.count(self, status: Status) -> Int {
   claim if status is :opening { result == @opening }
   claim if status is :closing { result == @closing }
@@ -133,6 +136,13 @@ pub fn Roster.oldest(self) -> (Int, Record)? {
 
 // Returns the earliest time that an idle member is due for a check, with its id.
 pub fn Roster.earliest_check(self) -> (MonotonicTime, Int)? { (try @by_check.first()).key }
+
+// Returns the last use of the idle member that has gone unused for longest, with its id.
+pub fn Roster.longest_unused(self) -> (MonotonicTime, Int)? {
+  offered = @on_offer.first()?.key
+  aside = @set_aside.first()?.key else return offered
+  if offered is some(key) and key < aside { key } else { aside }
+}
 
 // Whether a member may be lent now to a request that arrived at `asked_at`. Its check goes by the
 // arrival and not by the clock. Otherwise a short interval could run out between each check and the

@@ -82,6 +82,12 @@ fn Model.decide(self, now: Duration) -> Decision? {
     if @is_closed or now >= @expiry(m) { return :retire(m) }
   }
 
+  if @settings.idle_limit < forever and @in_service() > @settings.minimum {
+    for m in by_use {
+      if now - @members[m].used_at >= @settings.idle_limit { return :retire(m) }
+    }
+  }
+
   for m in idle.sorted_by(m => @check_time(m)) {
     if now >= @check_time(m) { return :check(m) }
   }
@@ -316,6 +322,7 @@ type Minimum = Int where 0 <= it <= 4
 test "the pool agrees with the model as it keeps members ready and lets them go" (
   capacity: SmallCapacity,
   minimum: Minimum,
+  idle_limit: Seconds?,
   max_age: Seconds?,
   check_after: Seconds?,
   seed: u64,
@@ -325,6 +332,7 @@ test "the pool agrees with the model as it keeps members ready and lets them go"
     max_age: interval(max_age),
     check_after: interval(check_after),
     minimum: minimum % (capacity + 1),
+    idle_limit: interval(idle_limit),
   })
 }
 

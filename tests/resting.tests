@@ -28,6 +28,7 @@ test "a caller that does each job on the spot soon has nothing left to do" (
   check_after: Length,
   pause: Length,
   minimum: Few?,
+  idle_limit: Length,
   rounds: List<Round>,
 ) {
   var books = Pool<Int>.new(1, Settings {
@@ -37,6 +38,7 @@ test "a caller that does each job on the spot soon has nothing left to do" (
     first_retry_pause: pause.value,
     longest_retry_pause: pause.value,
     minimum: min(minimum else 0, capacity),
+    idle_limit: idle_limit.value,
   })
 
   for round in rounds {
