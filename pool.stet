@@ -40,7 +40,10 @@ pub data Settings {
   // Above the minimum, a member is retired once it has gone this long without being opened or given
   // back by a borrower.
   idle_limit: Interval = forever,
-} where 0 <= minimum <= capacity
+
+  // An idle member is replaced when it's this close to `max_age`. At 0s, none is.
+  renewal_lead: Duration = 0s,
+} where 0 <= minimum <= capacity and 0s <= renewal_lead < max_age
 
 // Stands for one borrower's place in line. Use it as a key to find who is waiting.
 pub type Request { pool_id: Int, number: Int }
@@ -70,6 +73,9 @@ pub data Closed {}
 Closed is Shown {
   fn text(self) -> Text { "the pool is closed" }
 }
+
+// What to do about an aging member: retire it, or open another while it goes on serving.
+type Renewal = retire(Int) | open
 
 // It's unique because a copy would lend the same members again.
 pub unique type Pool<T: Owned> {
@@ -112,6 +118,14 @@ pub unique type Pool<T: Owned> {
         before.status is :opening
           or (after.status is not :opening and after.expires_at <= before.expires_at)
       }
+    }
+  }
+
+  // A member starts aging the renewal lead before it expires, unless it has been discarded.
+  claim every id: Int {
+    if @members.get(id) is some(record) {
+      record.expires_at == record.aging_at + @settings.renewal_lead
+        or record.expires_at == record.aging_at == already_expired
     }
   }
 
@@ -213,6 +227,7 @@ pub fn Pool.opened(edit self, ticket: Ticket, take member: T, now: MonotonicTime
       and @clock == max(old @clock, now)
       and @expiry(ticket) == @clock + @settings.max_age
       and @check_time(ticket) == @clock + @settings.check_after
+      and @aging_time(ticket) == @clock + (@settings.max_age - @settings.renewal_lead)
       and @last_use(ticket) == @clock
       and not @are_opens_failing()
   }
@@ -220,7 +235,11 @@ pub fn Pool.opened(edit self, ticket: Ticket, take member: T, now: MonotonicTime
   if @members.status_of(ticket) is not some(:opening) { fail :member(member) }
   @clock = max(@clock, now)
   @retry.note_success()
-  @shelve(ticket, member, expires_at: @clock + @settings.max_age, used_at: @clock)
+
+  // This doesn't count back from the expiry, which stops at the end of time. A new member could
+  // then be aging at once, and so would each of its replacements.
+  aging_at = @clock + (@settings.max_age - @settings.renewal_lead)
+  @shelve(ticket, member, aging_at, expires_at: @clock + @settings.max_age, used_at: @clock)
 }
 
 // Reports that an `:open` failed, and left nothing to close. The waiters keep their places, and
@@ -261,7 +280,7 @@ pub fn Pool.give_back(edit self, take loan: Loan<T>, now: MonotonicTime) fails R
   record = @members.record_of_loan(loan.ticket) else fail :loan(loan)
   @clock = max(@clock, now)
   used_at = if record.status is :lent { @clock } else { record.used_at }
-  @shelve(loan.ticket, take loan.member, record.expires_at, used_at)
+  @shelve(loan.ticket, take loan.member, record.aging_at, record.expires_at, used_at)
 }
 
 // Returns a member that's broken, from a `:lend` or a `:check`. It's retired, and never lent again.
@@ -277,7 +296,7 @@ pub fn Pool.discard(edit self, take loan: Loan<T>) fails Refused<T> {
   }
 
   record = @members.record_of_loan(loan.ticket) else fail :loan(loan)
-  @shelve(loan.ticket, take loan.member, already_expired, record.used_at)
+  @shelve(loan.ticket, take loan.member, already_expired, already_expired, record.used_at)
 }
 
 // Reports that a loan's member is closed and won't come back, as when its borrower crashed and
@@ -362,14 +381,21 @@ pub fn Pool.next(edit self, now: MonotonicTime) -> Action<T>? {
 
   // A member is only retired for a reason.
   claim if result is some(:retire(ticket, _)) {
-    @is_closed or (old self).is_too_old(ticket, @clock) or (old self).is_spare(ticket, @clock)
+    @is_closed
+      or (old self).is_too_old(ticket, @clock)
+      or (old self).is_spare(ticket, @clock)
+      or ((old self).awaits_renewal(ticket.member_id, @clock) and (old self).renews_by_retiring())
   }
 
-  // Retiring a member early never leaves fewer than the minimum in service.
+  // Retiring a member early never leaves fewer than the minimum in service, except one fewer to
+  // renew a full pool.
   claim if result is some(:retire(ticket, _))
       and not @is_closed
       and not (old self).is_too_old(ticket, @clock) {
     @serving() >= @settings.minimum
+      or (@serving() == @settings.minimum - 1
+        and @size() == @settings.capacity
+        and (old self).awaits_renewal(ticket.member_id, @clock))
   }
 
   // A member is only checked when that's due, and isn't lent unchecked to a request made since.
@@ -384,8 +410,11 @@ pub fn Pool.next(edit self, now: MonotonicTime) -> Action<T>? {
   }
 
   // A member is opened only when one is owed, and the pool never rests while one is.
-  claim if result is some(:open(_)) { (old self).owes_open(@clock) }
-  claim if result is none { not @owes_open(@clock) }
+  claim if result is some(:open(_)) {
+    (old self).owes_open(@clock) or (old self).owes_replacement(@clock)
+  }
+
+  claim if result is none { not @owes_open(@clock) and not @owes_replacement(@clock) }
 
   // At its very deadline, a waiter only times out if there's nothing to lend or to open.
   claim if result is some(:time_out(request)) and (old self).waiter(request)?.deadline == @clock {
@@ -429,7 +458,12 @@ pub fn Pool.next(edit self, now: MonotonicTime) -> Action<T>? {
     return @retire(id)
   }
 
+  renewal = if @next_renewal() is some((time, step)) and time <= @clock { step } else { none }
+  if renewal is some(:retire(id)) { return @retire(id) }
   if @next_spare() is some((time, id)) and time <= @clock { return @retire(id) }
+
+  // This comes before checks, since a member isn't aging while it's out for one.
+  if renewal is some(:open) { return :open(@members.start_opening()) }
 
   if @members.earliest_check() is some((time, id)) and time <= @clock {
     return :check(@members.hand_out(id, :checking))
@@ -458,7 +492,20 @@ fn Pool.next_upkeep_at(self) -> MonotonicTime? {
 
   // If a member can't go to a waiter, then it's overdue or the waiter is late.
   if @is_closed or @waiters.front() is not none { return @clock }
-  earlier(earlier(oldest.expires_at, @members.earliest_check()?.0), @next_spare()?.0)
+  due = earlier(oldest.expires_at, @members.earliest_check()?.0)
+  earlier(due, earlier(@next_renewal()?.0, @next_spare()?.0))
+}
+
+// Returns when to take the next step in renewing the oldest idle member, and what that is.
+fn Pool.next_renewal(self) -> (MonotonicTime, Renewal)? {
+  if @settings.renewal_lead == 0s or @members.opening > 0 or @members.closing > 0 { return none }
+  (id, oldest) = try @members.oldest()
+  is_full = @members.size() >= @settings.capacity
+  if is_full or (@members.in_service() > @settings.minimum and not @retry.is_failing()) {
+    (oldest.aging_at, :retire(id))
+  } else {
+    (max(oldest.aging_at, @retry.paused_until), :open)
+  }
 }
 
 // Returns when a member will be retired for going unused, with its id.
@@ -488,12 +535,14 @@ fn Pool.shelve(
   edit self,
   ticket: Ticket,
   take member: T,
+  aging_at: MonotonicTime,
   expires_at: MonotonicTime,
   used_at: MonotonicTime,
 ) {
   proved require @members.status_of(ticket) is some(:opening | :checking | :lent)
 
-  @members.take_in(ticket.member_id, member, expires_at, @clock + @settings.check_after, used_at)
+  check_at = @clock + @settings.check_after
+  @members.take_in(ticket.member_id, member, aging_at, expires_at, check_at, used_at)
 }
 
 fn Pool.retire(edit self, id: Int) -> Action<T> {
@@ -582,6 +631,26 @@ spec fn Pool.is_spare(self, ticket: Ticket, now: MonotonicTime) -> Bool {
     and time + @settings.idle_limit <= now
 }
 
+// Whether a member is aging, and none is being opened or closed.
+spec fn Pool.awaits_renewal(self, id: Int, now: MonotonicTime) -> Bool {
+  @settings.renewal_lead > 0s
+    and @count(:opening) == 0
+    and @count(:closing) == 0
+    and @members.get(id) is some(record)
+    and record.status is :idle
+    and record.aging_at <= now
+}
+
+// Whether an aging member is retired without waiting for another to open.
+spec fn Pool.renews_by_retiring(self) -> Bool {
+  @size() == @settings.capacity or (@serving() > @settings.minimum and not @are_opens_failing())
+}
+
+// Whether a member may be opened, and an aging one has to serve until that's done.
+spec fn Pool.owes_replacement(self, now: MonotonicTime) -> Bool {
+  @may_open(now) and not @renews_by_retiring() and any id: Int { @awaits_renewal(id, now) }
+}
+
 internal spec fn Pool.awaits_retirement(self, ticket: Ticket) -> Bool {
   @members.get(ticket.member_id)?.status == :idle and @is_too_old(ticket, @clock)
 }
@@ -593,6 +662,11 @@ internal spec fn Pool.waiter(self, request: Request) -> Waiter? {
 // When a ticket's member reaches its maximum age, or reached it.
 spec fn Pool.expiry(self, ticket: Ticket) -> MonotonicTime? {
   @members.get(ticket.member_id)?.expires_at
+}
+
+// When a ticket's member comes within the renewal lead of its maximum age.
+spec fn Pool.aging_time(self, ticket: Ticket) -> MonotonicTime? {
+  @members.get(ticket.member_id)?.aging_at
 }
 
 // When a ticket's member is due for a check, if it's left idle.

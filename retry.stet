@@ -14,10 +14,13 @@ pub fn Retry.new(first_pause: Duration, longest_pause: Duration) -> Retry {
   Retry { first_pause, longest_pause }
 }
 
+// Whether an open has failed, and none has succeeded since.
+pub fn Retry.is_failing(self) -> Bool { @pauses > 0 }
+
 // Returns the earliest time for another open, given how many are under way. While opens are
 // failing they go one at a time, so this is none if another has to end first.
 pub fn Retry.next_open_at(self, under_way: Int) -> MonotonicTime? {
-  if @pauses > 0 and under_way > 0 { none } else { @paused_until }
+  if @is_failing() and under_way > 0 { none } else { @paused_until }
 }
 
 pub fn Retry.note_failure(edit self, now: MonotonicTime) {

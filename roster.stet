@@ -21,6 +21,7 @@ pub type Status = opening | idle | checking | lent | closing
 pub data Record {
   status: Status,
   turn: Int = 0,  // This goes up whenever the member comes in, which voids its ticket.
+  aging_at: MonotonicTime = MonotonicTime.distant_future(),  // From then on it's up for renewal.
   expires_at: MonotonicTime = MonotonicTime.distant_future(),
   check_at: MonotonicTime = MonotonicTime.distant_future(),
   used_at: MonotonicTime = MonotonicTime.distant_past(),
@@ -31,8 +32,8 @@ type Index<V: Owned> = SortedMap<(MonotonicTime, Int), V>
 
 pub type Roster<T: Owned> {
   pub readonly pool_id: Int,
-  records: Map<Int, Record> = Map(),  // The keys are member ids, which are never used again.
-  by_age: Index<T> = SortedMap.new(),
+  records: Map<Int, Record> = Map(),   // The keys are member ids, which are never used again.
+  by_age: Index<T> = SortedMap.new(),  // This goes by `aging_at`, and members expire in that order.
   by_check: Index<()> = SortedMap.new(),
 
   // These two are by last use, and each idle member is in one of them. A member that turns out to
@@ -53,12 +54,12 @@ pub type Roster<T: Owned> {
   claim @on_offer.is_valid() and @set_aside.is_valid()
   claim every id, record in @records {
     if record.status is :idle {
-      @by_age.has((record.expires_at, id))
+      @by_age.has((record.aging_at, id))
         and @by_check.has((record.check_at, id))
         and @on_offer.has((record.used_at, id)) != @set_aside.has((record.used_at, id))
     }
   }
-  claim every entry in @by_age.entries() { idle(@records, entry.key.1)?.expires_at == entry.key.0 }
+  claim every entry in @by_age.entries() { idle(@records, entry.key.1)?.aging_at == entry.key.0 }
   claim every entry in @by_check.entries() { idle(@records, entry.key.1)?.check_at == entry.key.0 }
   claim every entry in @on_offer.entries() { idle(@records, entry.key.1)?.used_at == entry.key.0 }
   claim every entry in @set_aside.entries() { idle(@records, entry.key.1)?.used_at == entry.key.0 }
@@ -102,7 +103,7 @@ pub fn Roster.record_of_loan(self, ticket: Ticket) -> Record? {
 // Returns the value that's kept for a member, if it's idle.
 pub spec fn Roster.value_of(self, id: Int) -> T? {
   record = try @records.get(id)
-  try @by_age.get((record.expires_at, id))
+  try @by_age.get((record.aging_at, id))
 }
 
 // Whether a ticket's member has come in or gone since the ticket was issued.
@@ -178,6 +179,7 @@ pub fn Roster.take_in(
   edit self,
   id: Int,
   take member: T,
+  aging_at: MonotonicTime,
   expires_at: MonotonicTime,
   check_at: MonotonicTime,
   used_at: MonotonicTime,
@@ -187,8 +189,8 @@ pub fn Roster.take_in(
   edit record = @records[id]
   if record.status is :opening { @opening -= 1 }
   turn = record.turn.checked_add(1) else panic("no member is lent 2^63 times")
-  record = Record { status: :idle, turn, expires_at, check_at, used_at }
-  _ = @by_age.put((expires_at, id), member)
+  record = Record { status: :idle, turn, aging_at, expires_at, check_at, used_at }
+  _ = @by_age.put((aging_at, id), member)
   _ = @by_check.put((check_at, id), ())
   _ = @on_offer.put((used_at, id), ())
 }
@@ -198,7 +200,7 @@ pub fn Roster.hand_out(edit self, id: Int, status: Status) -> Loan<T> {
   proved require @get(id)?.status == :idle, status is :checking | :lent | :closing
 
   edit record = @records[id]
-  member = @by_age.remove((record.expires_at, id)) else panic("an idle member's value is kept")
+  member = @by_age.remove((record.aging_at, id)) else panic("an idle member's value is kept")
   _ = @by_check.remove((record.check_at, id))
   if @on_offer.remove((record.used_at, id)) is none { _ = @set_aside.remove((record.used_at, id)) }
   record.status = status

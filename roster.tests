@@ -8,7 +8,7 @@ fn Roster.add_idle(
   used_at: MonotonicTime = at(0s),
 ) -> Int {
   id = @start_opening().member_id
-  @take_in(id, member, expires_at, check_at, used_at)
+  @take_in(id, member, aging_at: expires_at, expires_at, check_at, used_at)
   id
 }
 
@@ -16,7 +16,7 @@ test "a member is counted from the start of its opening to its removal" {
   var roster = Roster<Text>.new(1)
   id = roster.start_opening().member_id
   expect roster.size() == 1 and roster.opening == 1
-  roster.take_in(id, "a", at(1m), at(1m), at(0s))
+  roster.take_in(id, "a", at(1m), at(1m), at(1m), at(0s))
   expect roster.size() == 1 and roster.opening == 0
   expect roster.hand_out(id, :closing).member == "a"
   expect roster.size() == 1 and roster.oldest() is none and roster.earliest_check() is none
@@ -29,7 +29,7 @@ test "a ticket is void once its member has come in, even if it goes out again" {
   id = roster.add_idle("a", at(1m), at(1m))
   first = roster.hand_out(id, :lent)
   expect roster.status_of(first.ticket) == :lent
-  roster.take_in(id, first.member, at(1m), at(1m), at(0s))
+  roster.take_in(id, first.member, at(1m), at(1m), at(1m), at(0s))
   expect roster.status_of(first.ticket) is none
   second = roster.hand_out(id, :lent)
   expect roster.status_of(first.ticket) is none and roster.status_of(second.ticket) == :lent
@@ -55,6 +55,6 @@ test "a member that's unfit to lend is set aside until it has been out" {
   due = roster.add_idle("due", at(9m), at(1m), used_at: at(2s))
   expect roster.choose(at(1m), at(1m)) == fit
   expect roster.on_offer.size == 1 and roster.set_aside.size == 1
-  roster.take_in(due, roster.hand_out(due, :checking).member, at(9m), at(9m), at(2s))
+  roster.take_in(due, roster.hand_out(due, :checking).member, at(9m), at(9m), at(9m), at(2s))
   expect roster.choose(at(1m), at(1m)) == due and roster.set_aside.is_empty()
 }

@@ -40,3 +40,10 @@ test "the minimum isn't opened at the end of time, or after a pause that lasts u
 
   expect names.next(end) is none and names.wake_time() is none
 }
+
+test "a member that would expire after the end of time isn't renewed too soon" {
+  settings = Settings { capacity: 2, max_age: longest, minimum: 1, renewal_lead: longest - 10s }
+  var names = Pool<Text>.new(1, settings)
+  names.give_back(borrow_new(edit names, "a", 0s), at(0s))
+  expect_rest(edit names, 0s, until: 10s)
+}

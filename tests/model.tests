@@ -82,12 +82,20 @@ fn Model.decide(self, now: Duration) -> Decision? {
     if @is_closed or now >= @expiry(m) { return :retire(m) }
   }
 
-  if @settings.idle_limit < forever and @in_service() > @settings.minimum {
+  aging = by_age.filter(m => @expiry(m) - now <= @settings.renewal_lead)
+  is_renewing = not aging.is_empty() and @count(:opening) + @count(:closing) == 0
+  has_surplus = @in_service() > @settings.minimum
+  if is_renewing and (@size() == @settings.capacity or (has_surplus and @pause is none)) {
+    return :retire(aging[0])
+  }
+
+  if @settings.idle_limit < forever and has_surplus {
     for m in by_use {
       if now - @members[m].used_at >= @settings.idle_limit { return :retire(m) }
     }
   }
 
+  if is_renewing and @may_open(now) { return :open }
   for m in idle.sorted_by(m => @check_time(m)) {
     if now >= @check_time(m) { return :check(m) }
   }
@@ -109,9 +117,10 @@ fn Model.wake_time(self) -> MonotonicTime? {
     if @decide(@clock + seconds * 1s) is not none { return at(@clock + seconds * 1s) }
   }
 
-  // `forever` is just a long time, so what's left is due that long after some earlier second.
+  // `forever` is just a long time, so what's left is due that long after some earlier second,
+  // less any renewal lead.
   if @decide(@clock + forever) is none { return none }
-  var time = forever
+  var time = forever - @settings.renewal_lead
   while @decide(time) is none { time += 1s }
   at(time)
 }
@@ -323,6 +332,7 @@ test "the pool agrees with the model as it keeps members ready and lets them go"
   capacity: SmallCapacity,
   minimum: Minimum,
   idle_limit: Seconds?,
+  renewal_lead: Seconds,
   max_age: Seconds?,
   check_after: Seconds?,
   seed: u64,
@@ -333,6 +343,7 @@ test "the pool agrees with the model as it keeps members ready and lets them go"
     check_after: interval(check_after),
     minimum: minimum % (capacity + 1),
     idle_limit: interval(idle_limit),
+    renewal_lead: renewal_lead * 1s % interval(max_age),
   })
 }
 

@@ -29,6 +29,7 @@ test "a caller that does each job on the spot soon has nothing left to do" (
   pause: Length,
   minimum: Few?,
   idle_limit: Length,
+  renewal_lead: Length?,
   rounds: List<Round>,
 ) {
   var books = Pool<Int>.new(1, Settings {
@@ -39,6 +40,7 @@ test "a caller that does each job on the spot soon has nothing left to do" (
     longest_retry_pause: pause.value,
     minimum: min(minimum else 0, capacity),
     idle_limit: idle_limit.value,
+    renewal_lead: min(renewal_lead?.value else 0s, max_age.value - 1us),
   })
 
   for round in rounds {
@@ -60,8 +62,9 @@ fn work_until_rest(edit books: Pool<Int>, round: Round) {
   now = round.time.value
 
   // At worst, each member is checked and retired, and each waiter's is opened, lent and retired.
-  // Then the minimum is made up.
-  for _ in 0..=2 * books.size() + 3 * books.waiting() + books.settings.minimum {
+  // Then the minimum is made up, and with a renewal lead each member may be replaced too.
+  renewals = if books.settings.renewal_lead > 0s { books.size() } else { 0 }
+  for _ in 0..=2 * books.size() + 3 * books.waiting() + books.settings.minimum + renewals {
     match books.next(now) else return {
       :open(ticket) if round.opens_work => books.opened(ticket, 0, now)
       :open(ticket) => books.open_failed(ticket, now)
