@@ -139,7 +139,8 @@ fn Desk.time_to_wake(self) -> Duration {
 fn Desk.is_done(self) -> Bool { @books.is_closed and @books.size() == 0 }
 
 // Does the pool's jobs side by side, until it has been closed and is empty. Stop it by
-// `Connections.close`, since canceling it leaves the connections open.
+// `Connections.close`, since canceling it leaves the connections open. Start it before any client
+// comes, so that it can open the minimum.
 fn look_after_pool() { tasks.workers(wait_for_job, do_job) }
 
 fn wait_for_job() -> tasks.Next<Job> {
@@ -258,8 +259,8 @@ PretendDatabase is Database {
 }
 
 fn main() {
-  with Database = PretendDatabase {},
-      Connections = new_desk(Settings { capacity: 2, max_age: 30m }) {
+  settings = Settings { capacity: 2, max_age: 30m, minimum: 1, idle_limit: 5m, renewal_lead: 2m }
+  with Database = PretendDatabase {}, Connections = new_desk(settings) {
     Console.print("{serve(6)} clients were served")
   }
 }

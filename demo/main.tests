@@ -25,6 +25,7 @@ fn Holders.leave(edit self, session: Int) { @sessions.swap_remove(session) }
 fn Holders.visits(self) -> Int { @count }
 
 const brisk = Settings { capacity: 2, max_age: 300ms, check_after: 20ms }
+const warm = Settings { ..brisk, minimum: 1, idle_limit: 100ms, renewal_lead: 200ms }
 
 with Console = FakeStdout.new(),
   Log = FakeLog.new(),
@@ -52,7 +53,7 @@ fn with_pool(clients: fn()) {
 }
 
 test "clients that run at once never share a connection, whatever fails or is canceled"
-    with Connections = new_desk(brisk) {
+    with Connections = new_desk(each(brisk, warm)) {
   simulate(() => with_pool(() => tasks.each_index(5, n => {
     for round in 0..3 {
       // Some clients are canceled before their own deadline, and others time out.
@@ -63,7 +64,7 @@ test "clients that run at once never share a connection, whatever fails or is ca
 }
 
 test "patient clients are all served, as connections age and are replaced"
-    with Connections = new_desk(brisk) {
+    with Connections = new_desk(each(brisk, warm)) {
   with_pool(() => tasks.each_index(100, _ => visit(1m) catch e { panic("a client wasn't served") }))
   expect Watch.visits() == 100 and Database.sessions >= 10
 
@@ -289,7 +290,9 @@ fn run_shaky_clients(faults: [sim.FaultKind]) {
 }
 
 test "whatever is stopped, and whenever, every place in the pool can be used again"
-    with Connections = new_desk(brisk), Sessions = Ledger {}, Database = ShakyDatabase {} {
+    with Connections = new_desk(each(brisk, warm)),
+      Sessions = Ledger {},
+      Database = ShakyDatabase {} {
   with_pool(() => {
     run_shaky_clients([:task_panic, :cut_short, :error])
     with_connection(1m, _ => run_client(0))
@@ -297,7 +300,9 @@ test "whatever is stopped, and whenever, every place in the pool can be used aga
 }
 
 test "whatever is stopped, the database never has more sessions than the capacity, and none is left"
-    with Connections = new_desk(brisk), Sessions = Ledger {}, Database = ShakyDatabase {} {
+    with Connections = new_desk(each(brisk, warm)),
+      Sessions = Ledger {},
+      Database = ShakyDatabase {} {
   // With `:error`, a disconnect could fail, and then the database has to end the session itself.
   with_pool(() => run_shaky_clients([:task_panic, :cut_short]))
   expect Sessions.peak() <= brisk.capacity and Sessions.size() == 0
@@ -324,4 +329,61 @@ test "however its wait ends, a client is woken at most once" (clients: List<Clie
   )
 
   expect Connections.take_answer.calls.size <= 2 * clients.size
+}
+
+test "the minimum is opened before any client comes, even if the first connects are refused"
+    with Connections = new_desk(Settings { capacity: 3, max_age: 1h, minimum: 2 }) {
+  for _ in 0..each(0..4) { Database.connect.answer_next(:refused) }
+  with_pool(() => {
+    _ = tasks.sleep(1s)
+    with_connection(0s, _ => true)
+  })
+
+  expect Database.sessions == 2 and Database.disconnect.calls.size == 2
+}
+
+test "after a burst, the database is left with the minimum"
+    with Connections = new_desk(Settings { capacity: 5, max_age: 1h, minimum: 2, idle_limit: 1m }),
+      Sessions = Ledger {},
+      Database = ShakyDatabase {} {
+  with_pool(() => {
+    tasks.each_index(20, n => { expect run_client(n) })
+    _ = tasks.sleep(59s)
+    expect Sessions.size() == 5
+    _ = tasks.sleep(2s)
+    expect Sessions.size() == 2
+  })
+}
+
+// Each connect takes half a second.
+type SlowDatabase {}
+
+SlowDatabase is Database {
+  fn connect(self) -> Database.connect {
+    _ = tasks.sleep(500ms)
+    :connected(Sessions.open())
+  }
+
+  fn query(self, _session: Int, _text: Str) -> Database.query { :done }
+
+  fn disconnect(self, session: Int) -> Database.disconnect {
+    Sessions.close(session)
+    :done
+  }
+}
+
+test "no client waits for a connect while connections that opened together are renewed"
+    with Connections =
+        new_desk(Settings { capacity: each(2, 3), max_age: 10s, minimum: 2, renewal_lead: 2s }),
+      Sessions = Ledger {},
+      Database = SlowDatabase {} {
+  with_pool(() => {
+    _ = tasks.sleep(1s)
+    for _ in 0..300 {
+      with_connection(0s, _ => true)
+      _ = tasks.sleep(100ms)
+    }
+  })
+
+  expect Database.connect.calls.size == 8 and Sessions.size() == 0
 }
