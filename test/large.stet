@@ -1,4 +1,5 @@
-// Takes a million waiters through a pool of 100,000 members, and times a small pool's round trip.
+// Takes a million waiters through a pool of 100,000 members, warms, shrinks and renews another as
+// large, and times a small pool's round trip.
 // A step that scanned the members or the waiters would make this run for hours.
 import pool { Loan, Pool, Settings }
 
@@ -41,6 +42,62 @@ fn run_crowd(start: MonotonicTime) {
   Console.print("{served} served, {late} timed out and {canceled} canceled")
 }
 
+// The jobs and loans that a pool gave out at one instant.
+data Work { opens: Int = 0, checks: Int = 0, retirements: Int = 0, loans: List<Loan<Int>> = [] }
+
+// Does each job on the spot, for as long as the pool asks to be woken.
+fn do_work(edit books: Pool<Int>, now: MonotonicTime) -> Work {
+  var work = Work {}
+  while books.wake_time() is some(time) and time <= now {
+    match books.next(now) else panic("the pool was woken for nothing") {
+      :open(ticket) => {
+        work.opens += 1
+        books.opened(ticket, 0, now)
+      }
+      :check(loan) => {
+        work.checks += 1
+        books.give_back(loan, now)
+      }
+      :retire(ticket, _) => {
+        work.retirements += 1
+        books.retired(ticket)
+      }
+      :lend(_, loan) => work.loans.push(loan)
+      :time_out(_) => panic("a waiter timed out beside an idle member")
+    }
+  }
+
+  work
+}
+
+fn borrow(edit books: Pool<Int>, count: Int, now: MonotonicTime) -> Work {
+  for _ in 0..count { _ = books.request(0s, now) }
+  do_work(edit books, now)
+}
+
+fn run_upkeep(start: MonotonicTime) {
+  half = capacity / 2
+  settings = Settings { capacity, max_age: 5m, minimum: half, idle_limit: 1m, renewal_lead: 1m }
+  var books = Pool<Int>.new(3, settings)
+  if do_work(edit books, start).opens != half { panic("the pool didn't start warm") }
+
+  // Half of the members are used later than the rest, and so are checked later.
+  for n, loan in borrow(edit books, capacity, start).loans {
+    books.give_back(loan, start + if n < half { 0s } else { 10s })
+  }
+
+  if do_work(edit books, start + 30s).checks != half { panic("a check was missed") }
+
+  // The more recently used half is now due for a check, and every waiter has to pass over it.
+  rush = borrow(edit books, half, start + 40s)
+  if rush.loans.size != half or rush.checks != half { panic("the wrong members were lent") }
+  for loan in rush.loans { books.give_back(loan, start + 40s) }
+
+  if do_work(edit books, start + 2m).retirements != half { panic("the pool didn't shrink") }
+  renewal = do_work(edit books, start + 4m)
+  if renewal.opens != half or renewal.retirements != half { panic("the pool wasn't renewed") }
+}
+
 fn run_round_trips(start: MonotonicTime) {
   var books = Pool<Int>.new(2, Settings { capacity: 16, max_age: 1h }), served = 0
   for n in 0..round_trips {
@@ -64,8 +121,11 @@ fn run_round_trips(start: MonotonicTime) {
 fn main() {
   start = Clock.monotonic()
   run_crowd(start)
-  middle = Clock.monotonic()
-  run_round_trips(middle)
-  Console.print("the crowd took {middle - start}")
-  Console.print("{round_trips} round trips took {Clock.monotonic() - middle}")
+  after_crowd = Clock.monotonic()
+  run_upkeep(after_crowd)
+  after_upkeep = Clock.monotonic()
+  run_round_trips(after_upkeep)
+  Console.print("the crowd took {after_crowd - start}")
+  Console.print("the upkeep took {after_upkeep - after_crowd}")
+  Console.print("{round_trips} round trips took {Clock.monotonic() - after_upkeep}")
 }
