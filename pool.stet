@@ -74,8 +74,8 @@ Closed is Shown {
   fn text(self) -> Text { "the pool is closed" }
 }
 
-// What to do about an aging member: retire it, or open another while it goes on serving.
-type Renewal = retire(Int) | open
+// Work that the pool has decided on. The numbers are the ids of idle members.
+type Job = open | check(Int) | retire(Int)
 
 // It's unique because a copy would lend the same members again.
 pub unique type Pool<T: Owned> {
@@ -121,11 +121,23 @@ pub unique type Pool<T: Owned> {
     }
   }
 
-  // A member starts aging the renewal lead before it expires, unless it has been discarded.
+  // Members expire in the order that they start aging, so one index serves for both.
   claim every id: Int {
-    if @members.get(id) is some(record) {
-      record.expires_at == record.aging_at + @settings.renewal_lead
-        or record.expires_at == record.aging_at == already_expired
+    if @members.get(id) is some(record) { @is_lifespan(record.aging_at, record.expires_at) }
+  }
+
+  // A member is only set aside if it can't be lent to anyone who is waiting, or who comes later.
+  claim every first: Int, second: Int {
+    if first < second and @waiters.get(first) is some(a) and @waiters.get(second) is some(b) {
+      a.arrived_at <= b.arrived_at
+    }
+  }
+  claim every id: Int {
+    if @members.is_set_aside(id) { not @members.can_lend(id, @clock, @clock) }
+  }
+  claim every id: Int, number: Int {
+    if @members.is_set_aside(id) and @waiters.get(number) is some(waiter) {
+      not @members.can_lend(id, waiter.arrived_at, @clock)
     }
   }
 
@@ -368,6 +380,24 @@ pub fn Pool.next(edit self, now: MonotonicTime) -> Action<T>? {
       }
   }
 
+  // Of the members that could be lent, it's the most recently used.
+  claim if result is some(:lend(request, loan)) and (old self).waiter(request) is some(waiter) {
+    every other: Int {
+      if (old self).members.can_lend(other, waiter.arrived_at, @clock) {
+        (old self).members.is_used_no_later(other, loan.ticket.member_id)
+      }
+    }
+  }
+
+  // Waiters come first, so a member that could be lent to one isn't retired.
+  claim if result is some(:retire(ticket, _)) {
+    every number: Int {
+      if @waiters.get(number) is some(waiter) {
+        not (old self).members.can_lend(ticket.member_id, waiter.arrived_at, @clock)
+      }
+    }
+  }
+
   // Nobody times out early, and nobody leaves the line without an answer.
   claim if result is some(:time_out(request)) {
     (old self).waiter(request) is some(waiter) and waiter.deadline <= @clock
@@ -380,12 +410,7 @@ pub fn Pool.next(edit self, now: MonotonicTime) -> Action<T>? {
   }
 
   // A member is only retired for a reason.
-  claim if result is some(:retire(ticket, _)) {
-    @is_closed
-      or (old self).is_too_old(ticket, @clock)
-      or (old self).is_spare(ticket, @clock)
-      or ((old self).awaits_renewal(ticket.member_id, @clock) and (old self).renews_by_retiring())
-  }
+  claim if result is some(:retire(ticket, _)) { (old self).may_retire(ticket.member_id, @clock) }
 
   // Retiring a member early never leaves fewer than the minimum in service, except one fewer to
   // renew a full pool.
@@ -437,9 +462,20 @@ pub fn Pool.next(edit self, now: MonotonicTime) -> Action<T>? {
   // A closed pool does nothing but retire its members.
   claim if @is_closed { result is none | some(:retire(_, _)) }
 
-  // There's something to do exactly when `wake_time` said there would be.
-  claim (result is not none) == ((old self).wake_time() is some(time) and time <= @clock)
+  // There's something to do exactly when `wake_time` said there would be. The one exception is an
+  // open for the minimum that was owed then, and that the caller has put off until the end of time.
+  claim if result is not none { (old self).wake_time() is some(time) and time <= @clock }
+  claim if result is none and (old self).wake_time() is some(time) and time <= @clock {
+    @clock == MonotonicTime.distant_future() and @waiting() == 0 and (old self).owes_open(time)
+  }
+
+  claim if result is none and @wake_time() is some(time) { @clock < time }
   claim if result is none { @has_nothing_overdue() }
+
+  // No member is checked, and the pool doesn't rest, while one could be retired.
+  claim if result is none | some(:check(_)) {
+    every id: Int { not (old self).may_retire(id, @clock) }
+  }
 
   @clock = max(@clock, now)
   if @waiters.front() is some((number, waiter))
@@ -454,22 +490,15 @@ pub fn Pool.next(edit self, now: MonotonicTime) -> Action<T>? {
     return @time_out(number)
   }
 
-  if @members.oldest() is some((id, record)) and (@is_closed or record.expires_at <= @clock) {
-    return @retire(id)
+  match @due_job() {
+    some(:open) => return :open(@members.start_opening())
+    some(:check(id)) => return :check(@members.hand_out(id, :checking))
+    some(:retire(id)) => {
+      loan = @members.hand_out(id, :closing)
+      return :retire(loan.ticket, take loan.member)
+    }
+    none => {}
   }
-
-  renewal = if @next_renewal() is some((time, step)) and time <= @clock { step } else { none }
-  if renewal is some(:retire(id)) { return @retire(id) }
-  if @next_spare() is some((time, id)) and time <= @clock { return @retire(id) }
-
-  // This comes before checks, since a member isn't aging while it's out for one.
-  if renewal is some(:open) { return :open(@members.start_opening()) }
-
-  if @members.earliest_check() is some((time, id)) and time <= @clock {
-    return :check(@members.hand_out(id, :checking))
-  }
-
-  if @next_open_at() is some(time) and time <= @clock { return :open(@members.start_opening()) }
 
   // This comes after opening, or a pool whose requests all had no time to wait would stay empty.
   if @waiters.earliest_deadline() is some((deadline, number)) and deadline == @clock {
@@ -486,6 +515,44 @@ pub fn Pool.wake_time(self) -> MonotonicTime? {
   max(@clock, try earlier(earlier(deadline, @next_upkeep_at()), @next_open_at()))
 }
 
+// Returns the first job that's due, once the waiters have had what can be lent.
+fn Pool.due_job(self) -> Job? {
+  claim if result is some(:retire(id)) { @may_retire(id, @clock) }
+  claim if result is not some(:retire(_)) {
+    every id: Int { not @may_retire(id, @clock) }
+  }
+
+  claim if result is some(:check(id)) { @needs_check(id, @clock) }
+  claim if result is some(:open) { @owes_open(@clock) or @owes_replacement(@clock) }
+  claim if result is none { not @owes_open(@clock) and not @owes_replacement(@clock) }
+  claim if result is none {
+    every id: Int { not @needs_check(id, @clock) }
+  }
+
+  if @members.oldest() is some((id, record)) and (@is_closed or record.expires_at <= @clock) {
+    return :retire(id)
+  }
+
+  prove every id: Int {
+    if @members.get(id) is some(record) and record.status is :idle {
+      not @is_closed and @clock < record.expires_at
+    }
+  }
+
+  renewal = if @next_renewal() is some((time, job)) and time <= @clock { job } else { none }
+  if renewal is some(:retire(_)) { return renewal }
+  if @next_spare() is some((time, id)) and time <= @clock { return :retire(id) }
+
+  prove every id: Int { not (@awaits_renewal(id, @clock) and @renews_by_retiring()) }
+  prove every id: Int { not @is_spare(id, @clock) }
+  prove every id: Int { not @may_retire(id, @clock) }
+
+  // A replacement is opened before any check, since a member isn't aging while it's out for one.
+  if renewal is not none { return renewal }
+  if @members.earliest_check() is some((time, id)) and time <= @clock { return :check(id) }
+  if @next_open_at() is some(time) and time <= @clock { :open } else { none }
+}
+
 // Returns when something has to be done about an idle member.
 fn Pool.next_upkeep_at(self) -> MonotonicTime? {
   (_, oldest) = try @members.oldest()
@@ -497,7 +564,13 @@ fn Pool.next_upkeep_at(self) -> MonotonicTime? {
 }
 
 // Returns when to take the next step in renewing the oldest idle member, and what that is.
-fn Pool.next_renewal(self) -> (MonotonicTime, Renewal)? {
+fn Pool.next_renewal(self) -> (MonotonicTime, Job)? {
+  claim every id: Int {
+    if @awaits_renewal(id, @clock) and @renews_by_retiring() {
+      result is some((time, :retire(_))) and time <= @clock
+    }
+  }
+
   if @settings.renewal_lead == 0s or @members.opening > 0 or @members.closing > 0 { return none }
   (id, oldest) = try @members.oldest()
   is_full = @members.size() >= @settings.capacity
@@ -510,6 +583,10 @@ fn Pool.next_renewal(self) -> (MonotonicTime, Renewal)? {
 
 // Returns when a member will be retired for going unused, with its id.
 fn Pool.next_spare(self) -> (MonotonicTime, Int)? {
+  claim every id: Int {
+    if @is_spare(id, @clock) { result is some((time, _)) and time <= @clock }
+  }
+
   // `forever` is only 31 years, and the default mustn't cut a longer life short.
   if @settings.idle_limit >= forever or @members.in_service() <= @settings.minimum { return none }
   (used_at, id) = try @members.longest_unused()
@@ -540,16 +617,10 @@ fn Pool.shelve(
   used_at: MonotonicTime,
 ) {
   proved require @members.status_of(ticket) is some(:opening | :checking | :lent)
+  proved require @is_lifespan(aging_at, expires_at)
 
   check_at = @clock + @settings.check_after
   @members.take_in(ticket.member_id, member, aging_at, expires_at, check_at, used_at)
-}
-
-fn Pool.retire(edit self, id: Int) -> Action<T> {
-  proved require @members.get(id)?.status == :idle
-
-  loan = @members.hand_out(id, :closing)
-  :retire(loan.ticket, take loan.member)
 }
 
 fn Pool.time_out(edit self, number: Int) -> Action<T> {
@@ -623,12 +694,34 @@ internal spec fn Pool.is_too_old(self, ticket: Ticket, now: MonotonicTime) -> Bo
   @expiry(ticket) is some(time) and time <= now
 }
 
-// Whether a member has gone unused for the idle limit, and the minimum can do without it.
-spec fn Pool.is_spare(self, ticket: Ticket, now: MonotonicTime) -> Bool {
+// Whether these are the times of a member that starts aging the renewal lead before it expires, or
+// of one that has been discarded, and so is older than any other.
+spec fn Pool.is_lifespan(self, aging_at: MonotonicTime, expires_at: MonotonicTime) -> Bool {
+  lead = if aging_at == already_expired { 0s } else { @settings.renewal_lead }
+  expires_at == aging_at + lead
+}
+
+// Whether a member is idle, and there's a reason to retire it.
+spec fn Pool.may_retire(self, id: Int, now: MonotonicTime) -> Bool {
+  @members.get(id) is some(record)
+    and record.status is :idle
+    and (@is_closed
+      or record.expires_at <= now
+      or (@awaits_renewal(id, now) and @renews_by_retiring())
+      or @is_spare(id, now))
+}
+
+spec fn Pool.needs_check(self, id: Int, now: MonotonicTime) -> Bool {
+  @members.get(id) is some(record) and record.status is :idle and record.check_at <= now
+}
+
+// Whether an idle member has gone unused for the idle limit, and the minimum can do without it.
+spec fn Pool.is_spare(self, id: Int, now: MonotonicTime) -> Bool {
   @serving() > @settings.minimum
     and @settings.idle_limit < forever
-    and @last_use(ticket) is some(time)
-    and time + @settings.idle_limit <= now
+    and @members.get(id) is some(record)
+    and record.status is :idle
+    and record.used_at + @settings.idle_limit <= now
 }
 
 // Whether a member is aging, and none is being opened or closed.

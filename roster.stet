@@ -129,17 +129,64 @@ pub spec fn Roster.has_same_members(self, before: Roster<T>) -> Bool {
   }
 }
 
+// Whether a member is idle, and has been found unfit to lend since it came in.
+pub spec fn Roster.is_set_aside(self, id: Int) -> Bool {
+  @get(id) is some(record) and @set_aside.has((record.used_at, id))
+}
+
+// Whether a member is idle, and is fit for a request that arrived at `asked_at`.
+pub spec fn Roster.can_lend(self, id: Int, asked_at: MonotonicTime, now: MonotonicTime) -> Bool {
+  @get(id) is some(record)
+    and record.status is :idle
+    and now < record.expires_at
+    and asked_at < record.check_at
+}
+
+// Whether one member was last used no later than another. Ties go by the order of their opens.
+pub spec fn Roster.is_used_no_later(self, id: Int, other: Int) -> Bool {
+  @get(id) is some(a)
+    and @get(other) is some(b)
+    and (a.used_at < b.used_at or (a.used_at == b.used_at and id <= other))
+}
+
 // Returns the oldest idle member, with its id.
 pub fn Roster.oldest(self) -> (Int, Record)? {
+  claim if result is some((id, record)) { @get(id) == record and record.status is :idle }
+  claim every other: Int {
+    if @get(other) is some(record) and record.status is :idle {
+      result is some((_, oldest)) and oldest.aging_at <= record.aging_at
+    }
+  }
+
   id = (try @by_age.first()).key.1
   (id, @records[id])
 }
 
 // Returns the earliest time that an idle member is due for a check, with its id.
-pub fn Roster.earliest_check(self) -> (MonotonicTime, Int)? { (try @by_check.first()).key }
+pub fn Roster.earliest_check(self) -> (MonotonicTime, Int)? {
+  claim if result is some((time, id)) {
+    @get(id) is some(record) and record.status is :idle and record.check_at == time
+  }
+
+  claim every other: Int {
+    if @get(other) is some(record) and record.status is :idle {
+      result is some((time, _)) and time <= record.check_at
+    }
+  }
+
+  (try @by_check.first()).key
+}
 
 // Returns the last use of the idle member that has gone unused for longest, with its id.
 pub fn Roster.longest_unused(self) -> (MonotonicTime, Int)? {
+  claim if result is some((time, id)) {
+    @get(id) is some(record) and record.status is :idle and record.used_at == time
+  }
+
+  claim every other: Int {
+    if @get(other)?.status == :idle { result is some((_, id)) and @is_used_no_later(id, other) }
+  }
+
   offered = @on_offer.first()?.key
   aside = @set_aside.first()?.key else return offered
   if offered is some(key) and key < aside { key } else { aside }
@@ -155,14 +202,41 @@ fn Record.is_fit(self, asked_at: MonotonicTime, now: MonotonicTime) -> Bool {
 // Returns the id of the most recently used idle member that's fit to lend. Those that it passes
 // over aren't offered again until they've been out, so neither time may go back from call to call.
 pub fn Roster.choose(edit self, asked_at: MonotonicTime, now: MonotonicTime) -> Int? {
+  claim identical(self, Roster { ..old self, on_offer: @on_offer, set_aside: @set_aside })
+  claim @has_same_members(old self)
+  claim if result is some(id) { @can_lend(id, asked_at, now) }
+  claim every other: Int {
+    if @can_lend(other, asked_at, now) and not (old self).is_set_aside(other) {
+      result is some(id) and @is_used_no_later(other, id)
+    }
+  }
+
+  claim every id: Int {
+    if @is_set_aside(id) {
+      (old self).is_set_aside(id) or not @can_lend(id, asked_at, now)
+    }
+  }
+
   loop {
+    invariant every id: Int {
+      if @is_set_aside(id) {
+        (old self).is_set_aside(id) or not @can_lend(id, asked_at, now)
+      }
+    }
+
     decreases @on_offer.size
 
     key = (try @on_offer.last()).key
     if @records[key.1].is_fit(asked_at, now) { return key.1 }
-    _ = @on_offer.remove(key)
-    _ = @set_aside.put(key, ())
+    @put_aside(key)
   }
+}
+
+fn Roster.put_aside(edit self, key: (MonotonicTime, Int)) {
+  proved require @on_offer.has(key)
+
+  _ = @on_offer.remove(key)
+  _ = @set_aside.put(key, ())
 }
 
 // Adds a member that's yet to be opened.
@@ -198,6 +272,14 @@ pub fn Roster.take_in(
 // Hands an idle member out, for the purpose that `status` names.
 pub fn Roster.hand_out(edit self, id: Int, status: Status) -> Loan<T> {
   proved require @get(id)?.status == :idle, status is :checking | :lent | :closing
+  claim (old self).get(id) is some(before) and @get(id) == Record { ..before, status }
+  claim result.ticket.member_id == id and @status_of(result.ticket) == status
+  claim identical((old self).value_of(id), some(result.member)) and @value_of(id) is none
+  claim @differs_only_in(id, old self)
+  claim @size() == (old self).size() and @closing == old @closing + Int(status is :closing)
+  claim every other: Int {
+    if @is_set_aside(other) { (old self).is_set_aside(other) }
+  }
 
   edit record = @records[id]
   member = @by_age.remove((record.aging_at, id)) else panic("an idle member's value is kept")
