@@ -69,4 +69,7 @@ These hold with any settings.
   and lent last.
 - A member that's discarded or too old counts as idle until `next` retires it.
 - A closed pool opens nothing and retires everything, whatever the minimum.
-- Settings outside their ranges can't be built. That's a compile error or a panic, as for the capacity.
+
+### Settings
+- `Pool.new` refuses a minimum or a renewal lead that's out of range, with a panic. Any other setting
+  that's out of range can't be built, which is a compile error or a panic.

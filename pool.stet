@@ -34,16 +34,24 @@ pub data Settings {
   first_retry_pause: Interval = 100ms,
   longest_retry_pause: Interval = 10s,
 
-  // This many members are kept in service, which is idle, lent or being checked.
+  // This many members are kept in service, which is idle, lent or being checked. It's from 0 to
+  // `capacity`.
   minimum: Int = 0,
 
   // Above the minimum, a member is retired once it has gone this long without being opened or given
   // back by a borrower.
   idle_limit: Interval = forever,
 
-  // An idle member is replaced when it's this close to `max_age`. At 0s, none is.
+  // An idle member is replaced when it's this close to `max_age`, which has to be longer. At 0s,
+  // none is.
   renewal_lead: Duration = 0s,
-} where 0 <= minimum <= capacity and 0s <= renewal_lead < max_age
+}
+
+// Whether `Pool.new` accepts these settings. This isn't a `where`, since programs that prove their
+// guards would then have to prove it whenever they changed `capacity` or `max_age`.
+pub fn Settings.is_valid(self) -> Bool {
+  0 <= @minimum <= @capacity and 0s <= @renewal_lead < @max_age
+}
 
 // Stands for one borrower's place in line. Use it as a key to find who is waiting.
 pub type Request { pool_id: Int, number: Int }
@@ -89,6 +97,10 @@ pub unique type Pool<T: Owned> {
   // order, and that mustn't make a member young again.
   clock: MonotonicTime = MonotonicTime.distant_past(),
 }
+  // No pool has settings that are out of range.
+  claim 0 <= @settings.minimum <= @settings.capacity
+  claim 0s <= @settings.renewal_lead < @settings.max_age
+
   // Capacity is never exceeded, and a member is counted until it's reported to be gone.
   claim @size() <= @settings.capacity
   claim every pub method { @settings == old @settings }
@@ -171,10 +183,15 @@ pub unique type Pool<T: Owned> {
 
 // Returns an empty pool. It tells its own loans from other pools' by `id`, so give each pool a
 // different one, such as `Random.below(1 << 62)`. If it has a minimum, call `next` straight away.
+// It panics unless `settings.is_valid()`.
 pub fn Pool.new(id: Int, settings: Settings) -> Pool<T> {
   claim result.id == id and result.settings == settings and not result.is_closed
   claim result.size() == 0 and result.waiting() == 0 and not result.are_opens_failing()
   claim if settings.minimum > 0 { result.wake_time() == MonotonicTime.distant_past() }
+
+  if not settings.is_valid() {
+    panic("a pool needs 0 <= minimum <= capacity, and 0s <= renewal_lead < max_age")
+  }
 
   retry = Retry.new(settings.first_retry_pause, settings.longest_retry_pause)
   Pool { id, settings, members: Roster.new(id), retry }

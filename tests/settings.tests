@@ -1,23 +1,19 @@
-import pool { Settings }
+import pool { Pool, Settings }
 import sim
 import system { FakeLog }
 import tasks
 
 with Log = FakeLog.new()
 
-// Settings that are out of range panic as they're built, so no pool can be given them.
+// Whether making a pool with these settings panics.
 fn is_refused(
   minimum: Int = 0,
   idle_limit: Duration = forever,
   renewal_lead: Duration = 0s,
 ) -> Bool {
   sim.allow_panics(10)
-  _ = tasks.isolated(() => Settings {
-    capacity: 3,
-    max_age: 1h,
-    minimum,
-    idle_limit,
-    renewal_lead,
+  tasks.isolated(() => {
+    _ = Pool<Int>.new(1, Settings { capacity: 3, max_age: 1h, minimum, idle_limit, renewal_lead })
   }) catch _ {
     return true
   }
@@ -38,4 +34,11 @@ test "the idle limit is more than 0" {
 test "the renewal lead is at least 0, and less than the maximum age" {
   expect is_refused(renewal_lead: each(-1us, 1h, 2h))
   expect not is_refused(renewal_lead: each(0s, 1h - 1us))
+}
+
+test "settings from outside can be tested before they make a pool" {
+  settings = Settings { capacity: 3, max_age: 1h, minimum: 3, renewal_lead: 1m }
+  expect settings.is_valid()
+  expect not Settings { ..settings, capacity: 2 }.is_valid()
+  expect not Settings { ..settings, max_age: 1m }.is_valid()
 }
