@@ -41,6 +41,7 @@ pub fn Line.join(edit self, waiter: Waiter) -> Int {
 pub fn Line.leave(edit self, number: Int) -> Bool {
   claim result == ((old self).get(number) is not none)
   claim @get(number) is none and @next_number == old @next_number
+  claim @size() == (old self).size() - Int(result)
   claim @differs_only_in(number, old self)
 
   waiter = @by_arrival.remove(number) else return false

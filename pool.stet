@@ -406,11 +406,11 @@ pub fn Pool.next(edit self, now: MonotonicTime) -> Action<T>? {
     }
   }
 
-  // Waiters come first, so a member that could be lent to one isn't retired.
-  claim if result is some(:retire(ticket, _)) {
-    every number: Int {
-      if @waiters.get(number) is some(waiter) {
-        not (old self).members.can_lend(ticket.member_id, waiter.arrived_at, @clock)
+  // Waiters come first, so nothing is retired, checked or opened while one could be served.
+  claim if result is some(:retire(_, _) | :check(_) | :open(_)) {
+    every id: Int, number: Int {
+      if (old self).waiters.get(number) is some(waiter) {
+        not (old self).members.can_lend(id, waiter.arrived_at, @clock)
       }
     }
   }
@@ -635,6 +635,7 @@ fn Pool.shelve(
 ) {
   proved require @members.status_of(ticket) is some(:opening | :checking | :lent)
   proved require @is_lifespan(aging_at, expires_at)
+  claim @has_settled(ticket, old self)
 
   check_at = @clock + @settings.check_after
   @members.take_in(ticket.member_id, member, aging_at, expires_at, check_at, used_at)

@@ -259,6 +259,7 @@ pub fn Roster.take_in(
   used_at: MonotonicTime,
 ) {
   proved require @get(id) is some(current) and current.status is :opening | :checking | :lent
+  claim @differs_only_in(id, old self)
 
   edit record = @records[id]
   if record.status is :opening { @opening -= 1 }
