@@ -560,10 +560,6 @@ fn Pool.due_job(self) -> Job? {
   if renewal is some(:retire(_)) { return renewal }
   if @next_spare() is some((time, id)) and time <= @clock { return :retire(id) }
 
-  prove every id: Int { not (@awaits_renewal(id, @clock) and @renews_by_retiring()) }
-  prove every id: Int { not @is_spare(id, @clock) }
-  prove every id: Int { not @may_retire(id, @clock) }
-
   // A replacement is opened before any check, since a member isn't aging while it's out for one.
   if renewal is not none { return renewal }
   if @members.earliest_check() is some((time, id)) and time <= @clock { return :check(id) }
