@@ -278,7 +278,7 @@ pub fn Pool.open_failed(edit self, ticket: Ticket, now: MonotonicTime) fails Ref
   claim if fails { fails :ticket(returned) and returned == ticket }
   claim if fails { identical(self, old self) } else { @has_settled(ticket, old self) }
   claim if succeeds {
-    @has_freed_place(ticket, old self) and @clock == max(old @clock, now)
+    @has_freed_place(ticket, old self) and @clock == max(old @clock, now) and @are_opens_failing()
   }
 
   if @members.status_of(ticket) is not some(:opening) { fail :ticket(ticket) }
@@ -813,8 +813,8 @@ spec fn Pool.has_freed_place(self, ticket: Ticket, before: Pool<T>) -> Bool {
   @members.get(ticket.member_id) is none and @size() == before.size() - 1
 }
 
-// Whether one member has gone from idle to `status` with as long to live as it had, and the pool
-// has parted with its value.
+// Whether one member has gone from idle to `status` with the same expiry and last use, and the
+// pool has parted with its value.
 spec fn Pool.has_handed_out(
   self,
   ticket: Ticket,
@@ -827,6 +827,7 @@ spec fn Pool.has_handed_out(
     and identical(before.members.value_of(id), some(member))
     and @members.status_of(ticket) == status
     and @expiry(ticket) == before.expiry(ticket)
+    and @last_use(ticket) == before.last_use(ticket)
     and @members.value_of(id) is none
     and @members.differs_only_in(id, before.members)
 }
