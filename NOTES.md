@@ -1,15 +1,15 @@
 # Notes
 
 ## Open questions about the spec
-- **Is a member that's aging and due for a check renewed or checked first?** We order its replacement
-  first, and then check it. A member that's being checked isn't aging, so the other order would let
-  a slow check hold up the renewal.
-- **Does an idle limit of `forever` ever run out?** Stet's `forever` is about 31 years, and a maximum
-  age can be longer. We say that a limit of `forever` or more never does, so that the default retires
-  nothing that wasn't retired before.
+- **May the capacity be lowered below the number of members that the pool has?** The ticket on changing
+  it doesn't list that as a refusal, and none of its cases tries it. But the pool would be over its
+  capacity until members had closed, against SPEC.md and rule 1. So we refuse it, and give the size.
+  The cost is that a full pool can't be lowered until a member has gone, and that's likely at the
+  busiest time. To accept it, rule 1 would have to become "nothing is opened at or over the
+  capacity", and we'd need to know whether the extra members are retired or go on serving waiters.
 
 ## Rules that must always hold
-These hold with any settings.
+These hold with any settings, and however the capacity is changed.
 1. The pool never has more members than its capacity, counting those being opened, checked or closed.
 2. No member is ever with two borrowers.
 3. A repeated or unknown return is refused and changes nothing.
@@ -20,6 +20,9 @@ These hold with any settings.
    checked), except one fewer to renew a full pool.
 8. Until it's closed, the pool never rests short of its minimum, counting opens under way, while it
    has room and may open.
+9. A change of capacity costs no waiter its place or its deadline, and every loan or job that's out
+   can still be reported.
+10. A change of capacity that's refused changes nothing.
 
 ## Other rules
 ### Time
@@ -58,11 +61,13 @@ These hold with any settings.
 ### Retiring
 - The idle limit is more than 0. An idle member that has gone unused for at least that long is retired,
   longest unused first, but only while more than the minimum are in service.
+- An idle limit of `forever` (about 31 years) or more never runs out, even if the maximum age is longer.
 - The renewal lead is at least 0, and less than the maximum age. An idle member is aging once it's
   within the lead of that age, that instant included, and can still be lent.
 - While a member is aging and none is being opened or closed, the oldest aging one is retired if the
   pool is full, or if more than the minimum are in service and opens aren't failing. Otherwise another
   is opened, and the old one serves meanwhile.
+- A member that's aging and due for a check has its replacement ordered first, and is then checked.
 - A member that can be lent to a waiter isn't retired early, and one that can be retired isn't checked.
 - Discarded and too old members are retired first, then aging ones, then unused ones.
 - Of members that tie for oldest or for last use, the one whose open was ordered first is retired first
@@ -73,3 +78,12 @@ These hold with any settings.
 ### Settings
 - `Pool.new` refuses a minimum or a renewal lead that's out of range, with a panic. Any other setting
   that's out of range can't be built, which is a compile error or a panic.
+
+### Changing the capacity
+- The pool goes by its latest capacity, both for room to open and for whether it's full at a renewal.
+- New room is used at once if a waiter, the minimum or a renewal needs it, and otherwise isn't used.
+  While opens are failing, they still wait for the pause and go alone.
+- A change is refused if the pool is closed, or if the number is below 1, below the minimum or below
+  the pool's size. The caller gets the first of those reasons that applies, and no panic.
+- Asking for the present capacity does nothing. A closed pool refuses even that.
+- A change reports no time, and leaves the other settings and members' ages and checks as they are.
