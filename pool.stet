@@ -82,6 +82,24 @@ Closed is Shown {
   fn text(self) -> Text { "the pool is closed" }
 }
 
+// Why `set_capacity` changed nothing. If several reasons apply, it's the first.
+pub type CapacityRefused =
+  | closed
+  | below_one
+  | below_minimum(Int)  // This holds the minimum.
+  | below_size(Int)     // The pool has this many members, so that's as low as it can go for now.
+
+CapacityRefused is Shown {
+  fn text(self) -> Text {
+    match self {
+      :closed => "the pool is closed"
+      :below_one => "the capacity has to be at least 1"
+      :below_minimum(minimum) => "the capacity can't be below the pool's minimum of {minimum}"
+      :below_size(size) => "the capacity can't be below the {size} members that the pool has now"
+    }
+  }
+}
+
 // Work that the pool has decided on. The numbers are the ids of idle members.
 type Job = open | check(Int) | retire(Int)
 
@@ -103,7 +121,7 @@ pub unique type Pool<T: Owned> {
 
   // Capacity is never exceeded, and a member is counted until it's reported to be gone.
   claim @size() <= @settings.capacity
-  claim every pub method { @settings == old @settings }
+  claim every pub method except [set_capacity] { @settings == old @settings }
   claim every pub method except [open_failed, lost, retired] {
     every id: Int {
       if (old self).members.get(id) is not none { @members.get(id) is not none }
@@ -196,6 +214,9 @@ pub fn Pool.new(id: Int, settings: Settings) -> Pool<T> {
   retry = Retry.new(settings.first_retry_pause, settings.longest_retry_pause)
   Pool { id, settings, members: Roster.new(id), retry }
 }
+
+// Returns the most members that the pool may have now.
+pub fn Pool.capacity(self) -> Capacity { @settings.capacity }
 
 // Counts all the members, including those that are being opened, checked or closed.
 pub fn Pool.size(self) -> Size { @members.size() }
@@ -349,6 +370,23 @@ pub fn Pool.retired(edit self, ticket: Ticket) fails Refused<T> {
 
   if @members.status_of(ticket) is not some(:closing) { fail :ticket(ticket) }
   @members.remove(ticket.member_id)
+}
+
+// Raises or lowers the capacity. Call `next` afterward, since there may be new room to use.
+// A pool never has more members than its capacity, so this can't take it below `size()`.
+pub fn Pool.set_capacity(edit self, capacity: Int) fails CapacityRefused {
+  claim fails == (@is_closed or capacity < max(1, max(@settings.minimum, @size())))
+  claim if fails { identical(self, old self) } else { @capacity() == capacity }
+
+  // Nothing else changes, so nothing at all does if the capacity is the same.
+  claim identical(self, Pool { ..old self, settings: @settings })
+  claim @settings == Settings { ..old @settings, capacity: @capacity() }
+
+  if @is_closed { fail :closed }
+  if capacity < 1 { fail :below_one }
+  if capacity < @settings.minimum { fail :below_minimum(@settings.minimum) }
+  if capacity < @size() { fail :below_size(@size()) }
+  @settings.capacity = capacity
 }
 
 // Starts shutting down, and returns the requests that were waiting, in arrival order, so that they

@@ -27,9 +27,9 @@ pub fn Site.run_until(edit self, end: Duration) -> Text {
   replace(edit @log, []).join(", ")
 }
 
-pub fn Site.request(edit self, time: Duration) {
+pub fn Site.request(edit self, time: Duration, timeout: Duration = 1m) {
   @advance(time)
-  _ = @names.request(1m, at(time))
+  _ = @names.request(timeout, at(time))
   @advance(time)
 }
 
@@ -42,6 +42,12 @@ pub fn Site.give_back(edit self, name: Str, time: Duration) {
 pub fn Site.discard(edit self, name: Str, time: Duration) {
   @advance(time)
   @names.discard(@loans.swap_remove(name) else panic("it isn't on loan"))
+  @advance(time)
+}
+
+pub fn Site.set_capacity(edit self, capacity: Int, time: Duration) {
+  @advance(time)
+  @names.set_capacity(capacity)
   @advance(time)
 }
 
