@@ -1,5 +1,5 @@
 // Takes a million waiters through a pool of 100,000 members, warms, shrinks and renews another as
-// large, and times a small pool's round trip.
+// large, takes a third's capacity up to that and down again, and times a small pool's round trip.
 // A step that scanned the members or the waiters would make this run for hours.
 import pool { Loan, Pool, Settings }
 
@@ -98,6 +98,26 @@ fn run_upkeep(start: MonotonicTime) {
   if renewal.opens != half or renewal.retirements != half { panic("the pool wasn't renewed") }
 }
 
+fn run_changes(start: MonotonicTime) {
+  var books = Pool<Int>.new(4, Settings { capacity: 1, max_age: 1h })
+  for _ in 0..2 * capacity { _ = books.request(1m, start) }
+  var loans = do_work(edit books, start).loans
+  for share in 2..=capacity {
+    books.set_capacity(share)
+    work = do_work(edit books, start)
+    if work.opens != 1 or work.loans.size != 1 { panic("new room wasn't used") }
+    loans.append(work.loans)
+  }
+
+  for share in reverse 1..capacity {
+    books.lost(loans[share].ticket)
+    books.set_capacity(share)
+    if do_work(edit books, start).opens != 0 { panic("room that was given up was used") }
+  }
+
+  if books.waiting() != capacity { panic("a waiter lost its place") }
+}
+
 fn run_round_trips(start: MonotonicTime) {
   var books = Pool<Int>.new(2, Settings { capacity: 16, max_age: 1h }), served = 0
   for n in 0..round_trips {
@@ -124,8 +144,11 @@ fn main() {
   after_crowd = Clock.monotonic()
   run_upkeep(after_crowd)
   after_upkeep = Clock.monotonic()
-  run_round_trips(after_upkeep)
+  run_changes(after_upkeep)
+  after_changes = Clock.monotonic()
+  run_round_trips(after_changes)
   Console.print("the crowd took {after_crowd - start}")
   Console.print("the upkeep took {after_upkeep - after_crowd}")
-  Console.print("{round_trips} round trips took {Clock.monotonic() - after_upkeep}")
+  Console.print("the changes of capacity took {after_changes - after_upkeep}")
+  Console.print("{round_trips} round trips took {Clock.monotonic() - after_changes}")
 }

@@ -1,5 +1,5 @@
 // Compares the pool with a slow model, written from SPEC.md and README.md, that scans plain lists.
-import pool { Action, Loan, Pool, Request, Settings, Status, Ticket }
+import pool { Action, CapacityRefused, Loan, Pool, Request, Settings, Status, Ticket }
 import random
 import ./helpers { at }
 
@@ -111,6 +111,15 @@ fn Model.may_open(self, now: Duration) -> Bool {
     and (@pause is none or (now >= @paused_until and @count(:opening) == 0))
 }
 
+fn Model.set_capacity(edit self, capacity: Int) -> CapacityRefused? {
+  if @is_closed { return :closed }
+  allowed = pool.Capacity.of(capacity) else return :below_one
+  if @settings.minimum > allowed { return :below_minimum(@settings.minimum) }
+  if @size() > allowed { return :below_size(@size()) }
+  @settings.capacity = allowed
+  none
+}
+
 // Finds the time to wake by trying every second, for longer than any finite interval or timeout.
 fn Model.wake_time(self) -> MonotonicTime? {
   for seconds in 0..20 {
@@ -131,6 +140,7 @@ data Job { member: Int, ticket: Ticket, loan: Loan<Int>? = none }
 type Report = opened | open_failed | give_back | discard | lost | retired
 type Timeout = Int where -1 <= it <= 9
 type Lag = Int where 0 <= it <= 5
+type Share = Int where -1 <= it <= 6
 
 // The numbers pick among earlier requests and jobs. `finish` makes a report that's expected, and
 // `report` makes any report at all. After `lag`, calls give a time that's that many seconds ago.
@@ -142,6 +152,7 @@ type Step =
   | lag(Lag)
   | finish(u8, Bool)
   | report(u8, Report)
+  | set_capacity(Share)
   | close
 
 type World {
@@ -174,6 +185,7 @@ fn World.step(edit self, step: Step) {
     :report(pick, report) => if not @jobs.is_empty() {
       @report(@jobs.size - 1 - Int(pick) % @jobs.size, report)
     }
+    :set_capacity(share) => expect refusal_of(edit @real, share) == @model.set_capacity(share)
     :close => {
       expect @real.close() == @model.waiting().map(w => @requests[w])
       for edit waiter in @model.waiters { waiter.is_waiting = false }
@@ -183,6 +195,7 @@ fn World.step(edit self, step: Step) {
 
   expect @real.wake_time() == @model.wake_time()
   expect @real.is_closed == @model.is_closed
+  expect @real.settings == @model.settings and @real.capacity() == @model.settings.capacity
   expect @real.size() == @model.size() and @real.size() <= @model.settings.capacity
   expect @real.waiting() == @model.waiting().size
   for status in Status.all { expect @real.count(status) == @model.count(status) }
@@ -298,6 +311,11 @@ fn is_accepted(edit real: Pool<Int>, job: Job, report: Report, now: MonotonicTim
   true
 }
 
+fn refusal_of(edit real: Pool<Int>, capacity: Int) -> CapacityRefused? {
+  real.set_capacity(capacity) catch reason { return reason }
+  none
+}
+
 type SmallCapacity = Int where 1 <= it <= 4
 
 test "the pool agrees with the model" (capacity: SmallCapacity, steps: List<Step>) {
@@ -347,6 +365,23 @@ test "the pool agrees with the model as it keeps members ready and lets them go"
   })
 }
 
+test "the pool agrees with the model as its capacity goes up and down" (
+  capacity: SmallCapacity,
+  minimum: Minimum,
+  idle_limit: Seconds?,
+  renewal_lead: Seconds,
+  seed: u64,
+) {
+  settings = Settings {
+    ..usual_settings(capacity),
+    minimum: minimum % (capacity + 1),
+    idle_limit: interval(idle_limit),
+    renewal_lead: renewal_lead * 1s - 1s,
+  }
+
+  run_and_shut_down(seed, 300, settings, changes_capacity: true)
+}
+
 test "the pool agrees with the model in long runs, and then shuts down completely" {
   for seed in 0..40 {
     run_and_shut_down(u64(seed), 600, usual_settings(1 + seed % 4))
@@ -367,9 +402,10 @@ test "the pool agrees with the model whichever interval or pause is the longer" 
 
 // Generated lists tend to close the pool before any member has grown old, so these runs are longer.
 // The seed also decides how often jobs go badly.
-fn run_and_shut_down(seed: u64, steps: Int, settings: Settings) {
+fn run_and_shut_down(seed: u64, steps: Int, settings: Settings, changes_capacity: Bool = false) {
   var rng = random.new(seed), world = World.new(settings)
   for _ in 0..steps {
+    if changes_capacity and rng.below(6) == 0 { world.step(:set_capacity(rng.below(8) - 1)) }
     world.step(match rng.below(21) {
       0..=1 => :request(rng.below(11) - 1)
       2 => :cancel(u8(rng.below(4)))
