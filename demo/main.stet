@@ -1,8 +1,9 @@
 // Six clients share two connections to a pretend database.
 //
-// Clients call `with_connection`, and one task runs `look_after_pool` beside them. To pool
-// something of your own, start from this file and change `Connection` and what calls `Database`.
-import pool { Closed, Loan, Pool, Request, Settings, Ticket }
+// Clients call `with_connection`, and one task runs `look_after_pool` beside them. Any task may
+// call `follow_share` to change the capacity. To pool something of your own, start from this file
+// and change `Connection` and what calls `Database`.
+import pool { CapacityRefused, Closed, Loan, Pool, Request, Settings, Ticket }
 import tasks
 
 port Database {
@@ -28,6 +29,8 @@ shared port Connections = Desk {
   finish_loan,
   retired,
   give_up,
+  capacity,
+  set_capacity,
   close,
   next_job,
   time_to_wake,
@@ -95,6 +98,13 @@ fn Desk.give_up(edit self, ticket: Ticket) {
   @books.open_failed(ticket, now) catch _ {}
   @books.retired(ticket) catch _ {}
   @follow_up(now)
+}
+
+fn Desk.capacity(self) -> Int { @books.capacity() }
+
+fn Desk.set_capacity(edit self, capacity: Int) fails CapacityRefused {
+  @books.set_capacity(capacity)
+  @follow_up(Clock.monotonic())
 }
 
 fn Desk.close(edit self) {
@@ -211,6 +221,17 @@ fn use_loan(take loan: Loan<Connection>, work: fn(edit Connection) -> Bool) -> B
   works
 }
 
+// Takes this server's share of the database as the capacity, and returns false if that's refused.
+// A share that's less than the pool's size is refused until enough connections have closed.
+fn follow_share(share: Int) -> Bool {
+  Connections.set_capacity(share) catch reason {
+    Log.line("the capacity is {Connections.capacity()}, not {share}: {reason}")
+    return false
+  }
+
+  true
+}
+
 // Returns true if the client's query was made.
 fn run_client(number: Int) -> Bool {
   with_connection(2s, (edit connection) => {
@@ -259,8 +280,9 @@ PretendDatabase is Database {
 }
 
 fn main() {
-  settings = Settings { capacity: 2, max_age: 30m, minimum: 1, idle_limit: 5m, renewal_lead: 2m }
+  settings = Settings { capacity: 1, max_age: 30m, minimum: 1, idle_limit: 5m, renewal_lead: 2m }
   with Database = PretendDatabase {}, Connections = new_desk(settings) {
+    _ = follow_share(2)
     Console.print("{serve(6)} clients were served")
   }
 }

@@ -387,3 +387,59 @@ test "no client waits for a connect while connections that opened together are r
 
   expect Database.connect.calls.size == 8 and Sessions.size() == 0
 }
+
+test "a task that raises the capacity has the waiting clients served at once"
+    with Connections = new_desk(Settings { capacity: 1, max_age: 1h }) {
+  start = Clock.monotonic()
+  with_pool(() => tasks.each_index(4, n => if n < 3 {
+    with_connection(10s, _ => {
+      expect Clock.monotonic() - start < 2s
+      tasks.sleep(1m) is :woke
+    })
+  } else {
+    _ = tasks.sleep(1s)
+    expect Database.sessions == 1 and follow_share(3)
+  }))
+
+  expect Connections.capacity() == 3 and Database.sessions == 3
+}
+
+test "a share that's refused is logged, and the pool goes on serving"
+    with Connections = new_desk(Settings { capacity: 3, max_age: 1h, idle_limit: 1m }) {
+  with_pool(() => {
+    tasks.each_index(3, n => { expect run_client(n) })
+    expect not follow_share(0) and not follow_share(2) and run_client(3)
+    _ = tasks.sleep(2m)
+    expect follow_share(2)
+  })
+
+  expect Connections.set_capacity(5) fails :closed
+  expect Log.lines == [
+    `the capacity is 3, not 0: "the capacity has to be at least 1"`,
+    `the capacity is 3, not 2: "the capacity can't be below the 3 members that the pool has now"`,
+  ]
+}
+
+// Each client asks for a new share, and then for a connection.
+data Tenant { arrives_at: u8, share: Share }
+type Share = Int where 0 <= it <= 5
+
+test "while tasks change the capacity, all are served and the database never has more sessions" (
+  tenants: [Tenant; 8],
+)
+    with Connections = new_desk(each(brisk, warm)),
+      Sessions = Ledger {},
+      Database = ShakyDatabase {} {
+  always(
+    () => Sessions.size() <= Connections.capacity(),
+    () => {
+      simulate(only: [], () => with_pool(() => tasks.each_index(tenants.size, n => {
+        _ = tasks.sleep(Int(tenants[n].arrives_at) * 2ms)
+        _ = follow_share(tenants[n].share)
+        with_connection(1m, _ => tasks.sleep(100ms) is :woke)
+      })))
+    },
+  )
+
+  expect Sessions.size() == 0
+}
