@@ -382,6 +382,13 @@ pub fn Pool.set_capacity(edit self, capacity: Int) fails CapacityRefused {
   claim identical(self, Pool { ..old self, settings: @settings })
   claim @settings == Settings { ..old @settings, capacity: @capacity() }
 
+  // No waiter loses its place or its deadline, and every ticket is as good as it was.
+  claim every request: Request { @waiter(request) == (old self).waiter(request) }
+  claim every ticket: Ticket { @members.status_of(ticket) == (old self).members.status_of(ticket) }
+
+  // If the new room is needed, the pool asks to be woken at once.
+  claim if @owes_open(@clock) or @owes_replacement(@clock) { @wake_time() == @clock }
+
   if @is_closed { fail :closed }
   if capacity < 1 { fail :below_one }
   if capacity < @settings.minimum { fail :below_minimum(@settings.minimum) }

@@ -15,6 +15,7 @@ pub type Kind =
   | discard(Loan<Int>)
   | lost(Ticket)
   | retired(Ticket)
+  | set_capacity(Int)
   | close
   | next
 
@@ -204,6 +205,7 @@ fn make(edit books: Pool<Int>, call: Call) -> Action<Int>? {
     :discard(loan) => books.discard(loan)
     :lost(ticket) => books.lost(ticket)
     :retired(ticket) => books.retired(ticket)
+    :set_capacity(capacity) => books.set_capacity(capacity)
     :close => _ = books.close()
     :next => return books.next(call.now)
   }
