@@ -384,7 +384,9 @@ pub fn Pool.set_capacity(edit self, capacity: Int) fails CapacityRefused {
 
   // No waiter loses its place or its deadline, and every ticket is as good as it was.
   claim every request: Request { @waiter(request) == (old self).waiter(request) }
-  claim every ticket: Ticket { @members.status_of(ticket) == (old self).members.status_of(ticket) }
+  claim every ticket: Ticket {
+    @members.status_of(ticket) == (old self).members.status_of(ticket)
+  }
 
   // If the new room is needed, the pool asks to be woken at once.
   claim if @owes_open(@clock) or @owes_replacement(@clock) { @wake_time() == @clock }
