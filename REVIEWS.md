@@ -38,3 +38,43 @@ README.md or NOTES.md allows each of these, but each could hurt a user. The firs
    - Of two pools with one id, the second accepted the first's loan, lent that member, and refused its own.
    - After one time a day ahead, a member was lent at 5 hours old, and a request with a timeout of 1 s
      was still waiting an hour later.
+
+## 2027-01-06, a second look (2d778f4)
+**No bug found.** The five questions above are still open.
+
+### What I tried
+- Copies of the demo that pool real sockets and real child processes, with 2,000 requests each, among
+  them panics, cancels and clients stopped by limits. No other request failed, and no child was left.
+- About 2,000 demo clients stopped by a limit on CPU time or memory, with members of up to 4 MB. Each
+  time, the next client got a working connection, and the pool closed down to 0.
+- The demo with three pools at once, nested loans, 50,000 waiters, and a close (or two) at generated
+  times during slow opens, checks and closes.
+- 20 million requests through 16 million members, in 8 s and 14 MB. Members of 1 MB are lent as fast
+  as members of 1 byte.
+- Earlier versions' tests and demos against today's package. Those from before the capacity ticket
+  all pass. Of those from before the minimum, three model tests differ in which idle member is lent,
+  as that ticket asked.
+
+### For the owner to decide
+No rule forbids these, but each could hurt a user. "Web settings" are README.md's, run in the demo.
+1. **The demo's timeouts are late while it runs very many jobs.** With `ulimit -n 1024`, capacity 600
+   and connects of 900 ms, 600 clients with a timeout of 50 ms were turned away after 902 ms. With
+   500 of each, or a limit of 20,000 files, it took 51 ms. I don't count it as a bug, since it takes
+   a very large pool, and the delay was within a job's time limit.
+2. **Failed opens are remembered however long ago they were.** Capacity 5, and timeouts of 5 s on
+   the second day:
+   - One open fails, and its waiter times out at 50 ms. A day later five requests come, and opens
+     take 3 s. Just one is ordered at first, and four of the five time out.
+   - Opens fail for 30 s. A day later one more fails, and isn't retried before its waiter times out.
+3. **Failed renewals can leave the pool empty and paused.** Web settings, one steady client, and a
+   database that allows 4 sessions. Every replacement is refused, so all four members expire at
+   30 minutes. The database then has room, but two requests in a row, of 1 s each, time out.
+4. **A pool that always has a waiter isn't renewed.** Web settings, 21 steady clients, and 900 ms for
+   each query, connect and disconnect. The longest wait goes from 0.9 s to 2.7 s as the members expire.
+5. **A broken member doesn't make the pool wary.** With web settings:
+   - After the database dropped 20 idle sessions, 18 of the next 40 clients were lent a dead one.
+   - When connects worked but every query broke, 1,000 clients caused 1,000 connects in 100 ms.
+6. **Every member can be out for a check at once.** Web settings, connects of 500 ms and pings of
+   200 ms. All four are checked at 30.5 s, and a request at 30.55 s with a timeout of 100 ms times out.
+7. **The demo depends on its pool's task.** Canceling `serve` left all 20 sessions open, as a comment
+   warns. And with no such task, a client with a timeout of 1 s was still waiting an hour later.
