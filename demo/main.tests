@@ -443,3 +443,33 @@ test "while tasks change the capacity, all are served and the database never has
 
   expect Sessions.size() == 0
 }
+
+// These are the settings that README.md suggests for a web server.
+const web = Settings { capacity: 20, max_age: 30m, minimum: 4, idle_limit: 5m, renewal_lead: 2m }
+
+test "a busy pool comes down to a share that it's given once"
+    with Connections = new_desk(web), Sessions = Ledger {}, Database = ShakyDatabase {} {
+  with_pool(() => tasks.each_index(31, n => if n < 30 {
+    for _ in 0..10 { with_connection(10s, _ => tasks.sleep(100ms) is :woke) }
+  } else {
+    _ = tasks.sleep(250ms)
+    expect Sessions.size() == 20 and follow_share(10)
+    _ = tasks.sleep(250ms)
+    expect Sessions.size() == 10 and Connections.capacity() == 10
+  }))
+
+  expect Database.connect.calls.size == 20
+}
+
+test "a quiet pool whose connections never age comes down to its share"
+    with Connections = new_desk(Settings { capacity: 5, max_age: forever }),
+      Sessions = Ledger {},
+      Database = ShakyDatabase {} {
+  with_pool(() => {
+    tasks.each_index(5, _ => with_connection(1s, _ => tasks.sleep(100ms) is :woke))
+    _ = tasks.sleep(10m)
+    expect Sessions.size() == 5 and follow_share(2)
+    _ = tasks.sleep(100ms)
+    expect Sessions.size() == 2 and Connections.capacity() == 2
+  })
+}
