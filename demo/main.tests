@@ -473,3 +473,31 @@ test "a quiet pool whose connections never age comes down to its share"
     expect Sessions.size() == 2 and Connections.capacity() == 2
   })
 }
+
+data Change { after: u8, share: Share }
+type Clients = Int where 0 <= it <= 6
+
+test "whatever its load, the pool is within its latest share once the loans that were out are back" (
+  clients: Clients,
+  changes: [Change; 3],
+)
+    with Connections = new_desk(Settings { ..each(brisk, warm, web), capacity: 5 }),
+      Sessions = Ledger {},
+      Database = ShakyDatabase {} {
+  sim.set_max_delay(0ms)
+  with_pool(() => tasks.each_index(clients + 1, n => if n < clients {
+    for _ in 0..=2 * n { with_connection(1m, _ => tasks.sleep(50ms) is :woke) }
+  } else {
+    var latest = 5
+    for change in changes {
+      _ = tasks.sleep(Int(change.after) * 1ms)
+      is_allowed = change.share >= max(1, Connections.books.settings.minimum)
+      expect follow_share(change.share) == is_allowed
+      if is_allowed { latest = change.share }
+    }
+
+    // That's long enough for a loan and a disconnect.
+    _ = tasks.sleep(60ms)
+    expect Connections.capacity() == latest and Sessions.size() <= latest
+  }))
+}
