@@ -1,15 +1,10 @@
 # Notes
 
 ## Open questions about the spec
-- **May the capacity be lowered below the number of members that the pool has?** The ticket on changing
-  it doesn't list that as a refusal, and none of its cases tries it. But the pool would be over its
-  capacity until members had closed, against SPEC.md and rule 1. So we refuse it, and give the size.
-  The cost is that a full pool can't be lowered until a member has gone, and that's likely at the
-  busiest time. To accept it, rule 1 would have to become "nothing is opened at or over the
-  capacity", and we'd need to know whether the extra members are retired or go on serving waiters.
+None.
 
 ## Rules that must always hold
-These hold with any settings, and however the capacity is changed.
+These hold with any settings, and however the capacity is changed, also while it steps down.
 1. The pool never has more members than its capacity, counting those being opened, checked or closed.
 2. No member is ever with two borrowers.
 3. A repeated or unknown return is refused and changes nothing.
@@ -23,6 +18,8 @@ These hold with any settings, and however the capacity is changed.
 9. A change of capacity costs no waiter its place or its deadline, and every loan or job that's out
    can still be reported.
 10. A change of capacity that's refused changes nothing.
+11. While it steps down to a number, the pool opens nothing, and never rests with an idle member while
+    more than that number are in service.
 
 ## Other rules
 ### Time
@@ -68,8 +65,10 @@ These hold with any settings, and however the capacity is changed.
   pool is full, or if more than the minimum are in service and opens aren't failing. Otherwise another
   is opened, and the old one serves meanwhile.
 - A member that's aging and due for a check has its replacement ordered first, and is then checked.
-- A member that can be lent to a waiter isn't retired early, and one that can be retired isn't checked.
-- Discarded and too old members are retired first, then aging ones, then unused ones.
+- A member that can be lent to a waiter isn't retired early, except to step down. One that can be
+  retired isn't checked.
+- Discarded and too old members are retired first, then aging ones, then unused ones. A step down
+  takes the longest unused ahead of an aging one.
 - Of members that tie for oldest or for last use, the one whose open was ordered first is retired first
   and lent last.
 - A member that's discarded or too old counts as idle until `next` retires it.
@@ -83,7 +82,9 @@ These hold with any settings, and however the capacity is changed.
 - The pool goes by its latest capacity, both for room to open and for whether it's full at a renewal.
 - New room is used at once if a waiter, the minimum or a renewal needs it, and otherwise isn't used.
   While opens are failing, they still wait for the pause and go alone.
-- A change is refused if the pool is closed, or if the number is below 1, below the minimum or below
-  the pool's size. The caller gets the first of those reasons that applies, and no panic.
-- Asking for the present capacity does nothing. A closed pool refuses even that.
+- A change is refused if the pool is closed, or if the number is below 1, below the minimum or (unless
+  it's a step down) below the pool's size. The caller gets the first reason that applies, and no panic.
+- Asking for the present capacity ends any step down, and does nothing else. A closed pool refuses
+  even that.
+- A step down goes on after the pool is closed, so the capacity still falls to that number.
 - A change reports no time, and leaves the other settings and members' ages and checks as they are.

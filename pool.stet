@@ -82,12 +82,12 @@ Closed is Shown {
   fn text(self) -> Text { "the pool is closed" }
 }
 
-// Why `set_capacity` changed nothing. If several reasons apply, it's the first.
+// Why `set_capacity` or `step_down` changed nothing. If several reasons apply, it's the first.
 pub type CapacityRefused =
   | closed
   | below_one
   | below_minimum(Int)  // This holds the minimum.
-  | below_size(Int)     // The pool has this many members, so that's as low as it can go for now.
+  | below_size(Int)     // The pool has this many members, and only `step_down` can go lower.
 
 CapacityRefused is Shown {
   fn text(self) -> Text {
@@ -108,6 +108,7 @@ pub unique type Pool<T: Owned> {
   id: Int,
   pub readonly settings: Settings,
   pub readonly is_closed: Bool = false,
+  target: Capacity,  // The capacity that was last asked for. The pool steps down while it has more.
   members: Roster<T>,
   waiters: Line = Line.new(),
   retry: Retry,
@@ -116,16 +117,25 @@ pub unique type Pool<T: Owned> {
   clock: MonotonicTime = MonotonicTime.distant_past(),
 }
   // No pool has settings that are out of range.
-  claim 0 <= @settings.minimum <= @settings.capacity
+  claim 0 <= @settings.minimum <= @target
   claim 0s <= @settings.renewal_lead < @settings.max_age
 
   // Capacity is never exceeded, and a member is counted until it's reported to be gone.
   claim @size() <= @settings.capacity
-  claim every pub method except [set_capacity] { @settings == old @settings }
   claim every pub method except [open_failed, lost, retired] {
     every id: Int {
       if (old self).members.get(id) is not none { @members.get(id) is not none }
     }
+  }
+
+  // The capacity is what was last asked for, or the size while that's more. No other setting
+  // changes.
+  claim @settings.capacity == max(@target, @size())
+  claim every pub method {
+    @settings == Settings { ..old @settings, capacity: @capacity() }
+  }
+  claim every pub method except [set_capacity, step_down] {
+    @target == old @target and @capacity() <= (old self).capacity()
   }
 
   // `size` and `waiting` are exact: they start at 0, and only these methods say that they change.
@@ -212,7 +222,7 @@ pub fn Pool.new(id: Int, settings: Settings) -> Pool<T> {
   }
 
   retry = Retry.new(settings.first_retry_pause, settings.longest_retry_pause)
-  Pool { id, settings, members: Roster.new(id), retry }
+  Pool { id, settings, target: settings.capacity, members: Roster.new(id), retry }
 }
 
 // Returns the most members that the pool may have now.
@@ -305,7 +315,7 @@ pub fn Pool.open_failed(edit self, ticket: Ticket, now: MonotonicTime) fails Ref
   if @members.status_of(ticket) is not some(:opening) { fail :ticket(ticket) }
   @clock = max(@clock, now)
   @retry.note_failure(@clock)
-  @members.remove(ticket.member_id)
+  @free_place(ticket)
 }
 
 // Returns a member that's in working order, from a `:lend` or a `:check`.
@@ -358,7 +368,7 @@ pub fn Pool.lost(edit self, ticket: Ticket) fails Refused<T> {
   claim if succeeds { @has_freed_place(ticket, old self) }
 
   if @members.record_of_loan(ticket) is none { fail :ticket(ticket) }
-  @members.remove(ticket.member_id)
+  @free_place(ticket)
 }
 
 // Reports that a `:retire` is done, which makes room for another member.
@@ -369,17 +379,19 @@ pub fn Pool.retired(edit self, ticket: Ticket) fails Refused<T> {
   claim if succeeds { @has_freed_place(ticket, old self) }
 
   if @members.status_of(ticket) is not some(:closing) { fail :ticket(ticket) }
-  @members.remove(ticket.member_id)
+  @free_place(ticket)
 }
 
 // Raises or lowers the capacity. Call `next` afterward, since there may be new room to use.
-// A pool never has more members than its capacity, so this can't take it below `size()`.
+// A pool never has more members than its capacity, so this can't take it below `size()`. For that,
+// use `step_down`.
 pub fn Pool.set_capacity(edit self, capacity: Int) fails CapacityRefused {
   claim fails == (@is_closed or capacity < max(1, max(@settings.minimum, @size())))
   claim if fails { identical(self, old self) } else { @capacity() == capacity }
 
-  // Nothing else changes, so nothing at all does if the capacity is the same.
-  claim identical(self, Pool { ..old self, settings: @settings })
+  // It ends any step down, and nothing else changes.
+  claim if succeeds { @target == capacity }
+  claim identical(self, Pool { ..old self, settings: @settings, target: @target })
   claim @settings == Settings { ..old @settings, capacity: @capacity() }
 
   // No waiter loses its place or its deadline, and every ticket is as good as it was.
@@ -391,11 +403,24 @@ pub fn Pool.set_capacity(edit self, capacity: Int) fails CapacityRefused {
   // If the new room is needed, the pool asks to be woken at once.
   claim if @owes_open(@clock) or @owes_replacement(@clock) { @wake_time() == @clock }
 
-  if @is_closed { fail :closed }
-  if capacity < 1 { fail :below_one }
-  if capacity < @settings.minimum { fail :below_minimum(@settings.minimum) }
-  if capacity < @size() { fail :below_size(@size()) }
-  @settings.capacity = capacity
+  allowed = @allowed_capacity(capacity)
+  if allowed < @size() { fail :below_size(@size()) }
+  @target = allowed
+  @settings.capacity = allowed
+}
+
+// Changes the capacity as `set_capacity` does, but also accepts a number below `size()`. The
+// capacity is then the size, and falls with it as idle members are retired, until it reaches that
+// number or another change is accepted. Call `next` afterward.
+pub fn Pool.step_down(edit self, capacity: Int) fails CapacityRefused {
+  claim fails == (@is_closed or capacity < max(1, @settings.minimum))
+  claim if fails { identical(self, old self) } else { @target == capacity }
+
+  // Nothing else changes, so no waiter loses its place, and no loan or job is called off.
+  claim identical(self, Pool { ..old self, settings: @settings, target: @target })
+
+  @target = @allowed_capacity(capacity)
+  @settings.capacity = max(@target, @members.size())
 }
 
 // Starts shutting down, and returns the requests that were waiting, in arrival order, so that they
@@ -453,8 +478,16 @@ pub fn Pool.next(edit self, now: MonotonicTime) -> Action<T>? {
     }
   }
 
-  // Waiters come first, so nothing is retired, checked or opened while one could be served.
-  claim if result is some(:retire(_, _) | :check(_) | :open(_)) {
+  // A pool that's stepping down opens nothing. While too many members are in service, it does
+  // nothing else until it has retired those that are idle.
+  claim if (old self).size() > @target { result is not some(:open(_)) }
+  claim if (old self).has_surplus() and not (old self).has_no_idle_member() {
+    result is some(:retire(_, _))
+  }
+
+  // Otherwise waiters come first, so nothing is retired, checked or opened while one could be
+  // served.
+  claim if result is some(:retire(_, _) | :check(_) | :open(_)) and not (old self).has_surplus() {
     every id: Int, number: Int {
       if (old self).waiters.get(number) is some(waiter) {
         not (old self).members.can_lend(id, waiter.arrived_at, @clock)
@@ -542,6 +575,9 @@ pub fn Pool.next(edit self, now: MonotonicTime) -> Action<T>? {
   }
 
   @clock = max(@clock, now)
+
+  // This comes before lending, or a pool that always had a waiter would never step down.
+  if @next_surplus() is some(id) { return @retire(id) }
   if @waiters.front() is some((number, waiter))
       and @clock <= waiter.deadline
       and @members.choose(waiter.arrived_at, @clock) is some(id) {
@@ -557,10 +593,7 @@ pub fn Pool.next(edit self, now: MonotonicTime) -> Action<T>? {
   match @due_job() {
     some(:open) => return :open(@members.start_opening())
     some(:check(id)) => return :check(@members.hand_out(id, :checking))
-    some(:retire(id)) => {
-      loan = @members.hand_out(id, :closing)
-      return :retire(loan.ticket, take loan.member)
-    }
+    some(:retire(id)) => return @retire(id)
     none => {}
   }
 
@@ -579,8 +612,27 @@ pub fn Pool.wake_time(self) -> MonotonicTime? {
   max(@clock, try earlier(earlier(deadline, @next_upkeep_at()), @next_open_at()))
 }
 
+// Returns a number as a capacity, unless both kinds of change have to refuse it.
+fn Pool.allowed_capacity(self, capacity: Int) -> Capacity fails CapacityRefused {
+  if @is_closed { fail :closed }
+  if capacity < 1 { fail :below_one }
+  if capacity < @settings.minimum { fail :below_minimum(@settings.minimum) }
+  capacity
+}
+
+// Returns the id of the idle member to retire for a step down, if too many are in service.
+fn Pool.next_surplus(self) -> Int? {
+  claim if result is some(id) { @has_surplus() and @members.get(id)?.status == :idle }
+  claim if result is none and @has_surplus() { @has_no_idle_member() }
+
+  if @members.in_service() <= @target { return none }
+  (id, oldest) = try @members.oldest()
+  if oldest.expires_at <= @clock { id } else { @members.longest_unused()?.1 }
+}
+
 // Returns the first job that's due, once the waiters have had what can be lent.
 fn Pool.due_job(self) -> Job? {
+  proved require if @has_surplus() { @has_no_idle_member() }
   claim if result is some(:retire(id)) { @may_retire(id, @clock) }
   claim if result is not some(:retire(_)) {
     every id: Int { not @may_retire(id, @clock) }
@@ -616,6 +668,7 @@ fn Pool.due_job(self) -> Job? {
 // Returns when something has to be done about an idle member.
 fn Pool.next_upkeep_at(self) -> MonotonicTime? {
   (_, oldest) = try @members.oldest()
+  if @next_surplus() is not none { return @clock }
 
   // If a member can't go to a waiter, then it's overdue or the waiter is late.
   if @is_closed or @waiters.front() is not none { return @clock }
@@ -684,6 +737,21 @@ fn Pool.shelve(
   @members.take_in(ticket.member_id, member, aging_at, expires_at, check_at, used_at)
 }
 
+// Forgets a member that's gone. If the pool is stepping down, its place goes with it.
+fn Pool.free_place(edit self, ticket: Ticket) {
+  proved require @members.status_of(ticket) is not none
+
+  @members.remove(ticket.member_id)
+  @settings.capacity = max(@target, @members.size())
+}
+
+fn Pool.retire(edit self, id: Int) -> Action<T> {
+  proved require @members.get(id)?.status == :idle
+
+  loan = @members.hand_out(id, :closing)
+  :retire(loan.ticket, take loan.member)
+}
+
 fn Pool.time_out(edit self, number: Int) -> Action<T> {
   _ = @waiters.leave(number)
   :time_out(Request { pool_id: @id, number })
@@ -718,6 +786,9 @@ internal spec fn Pool.are_opens_failing(self) -> Bool { @retry.pauses > 0 }
 
 // Counts the members that are idle, lent or being checked.
 spec fn Pool.serving(self) -> Int { @size() - @count(:opening) - @count(:closing) }
+
+// Whether more members are in service than the pool is stepping down to.
+spec fn Pool.has_surplus(self) -> Bool { @serving() > @target }
 
 // Whether a member may be opened, and the opens under way aren't enough for the waiters or the
 // minimum.
@@ -768,6 +839,7 @@ spec fn Pool.may_retire(self, id: Int, now: MonotonicTime) -> Bool {
     and record.status is :idle
     and (@is_closed
       or record.expires_at <= now
+      or @has_surplus()
       or (@awaits_renewal(id, now) and @renews_by_retiring())
       or @is_spare(id, now))
 }

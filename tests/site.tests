@@ -51,6 +51,12 @@ pub fn Site.set_capacity(edit self, capacity: Int, time: Duration) {
   @advance(time)
 }
 
+pub fn Site.step_down(edit self, capacity: Int, time: Duration) {
+  @advance(time)
+  @names.step_down(capacity)
+  @advance(time)
+}
+
 fn Site.advance(edit self, end: Duration) {
   loop {
     wake = @names.wake_time().map(time => max(time - at(0s), @now)) else forever
