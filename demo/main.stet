@@ -30,7 +30,7 @@ shared port Connections = Desk {
   retired,
   give_up,
   capacity,
-  set_capacity,
+  step_down,
   close,
   next_job,
   time_to_wake,
@@ -102,8 +102,8 @@ fn Desk.give_up(edit self, ticket: Ticket) {
 
 fn Desk.capacity(self) -> Int { @books.capacity() }
 
-fn Desk.set_capacity(edit self, capacity: Int) fails CapacityRefused {
-  @books.set_capacity(capacity)
+fn Desk.step_down(edit self, capacity: Int) fails CapacityRefused {
+  @books.step_down(capacity)
   @follow_up(Clock.monotonic())
 }
 
@@ -222,9 +222,9 @@ fn use_loan(take loan: Loan<Connection>, work: fn(edit Connection) -> Bool) -> B
 }
 
 // Takes this server's share of the database as the capacity, and returns false if that's refused.
-// A share that's less than the pool's size is refused until enough connections have closed.
+// If the pool has more connections than that, it closes the extra ones as they become idle.
 fn follow_share(share: Int) -> Bool {
-  Connections.set_capacity(share) catch reason {
+  Connections.step_down(share) catch reason {
     Log.line("the capacity is {Connections.capacity()}, not {share}: {reason}")
     return false
   }

@@ -405,18 +405,17 @@ test "a task that raises the capacity has the waiting clients served at once"
 }
 
 test "a share that's refused is logged, and the pool goes on serving"
-    with Connections = new_desk(Settings { capacity: 3, max_age: 1h, idle_limit: 1m }) {
+    with Connections = new_desk(Settings { capacity: 3, max_age: 1h, minimum: 2 }) {
   with_pool(() => {
     tasks.each_index(3, n => { expect run_client(n) })
-    expect not follow_share(0) and not follow_share(2) and run_client(3)
-    _ = tasks.sleep(2m)
+    expect not follow_share(0) and not follow_share(1) and run_client(3)
     expect follow_share(2)
   })
 
-  expect Connections.set_capacity(5) fails :closed
+  expect Connections.step_down(5) fails :closed
   expect Log.lines == [
     `the capacity is 3, not 0: "the capacity has to be at least 1"`,
-    `the capacity is 3, not 2: "the capacity can't be below the 3 members that the pool has now"`,
+    `the capacity is 3, not 1: "the capacity can't be below the pool's minimum of 2"`,
   ]
 }
 
