@@ -16,6 +16,7 @@ pub type Kind =
   | lost(Ticket)
   | retired(Ticket)
   | set_capacity(Int)
+  | step_down(Int)
   | close
   | next
 
@@ -206,6 +207,7 @@ fn make(edit books: Pool<Int>, call: Call) -> Action<Int>? {
     :lost(ticket) => books.lost(ticket)
     :retired(ticket) => books.retired(ticket)
     :set_capacity(capacity) => books.set_capacity(capacity)
+    :step_down(capacity) => books.step_down(capacity)
     :close => _ = books.close()
     :next => return books.next(call.now)
   }

@@ -1,6 +1,6 @@
 // Takes a million waiters through a pool of 100,000 members, warms, shrinks and renews another as
-// large, takes a third's capacity up to that and down again, and times a small pool's round trip.
-// A step that scanned the members or the waiters would make this run for hours.
+// large, takes a third's capacity up to that and down again, steps a fourth down, and times a small
+// pool's round trip. A step that scanned the members or the waiters would make this run for hours.
 import pool { Loan, Pool, Settings }
 
 const capacity = 100_000
@@ -118,6 +118,25 @@ fn run_changes(start: MonotonicTime) {
   if books.waiting() != capacity { panic("a waiter lost its place") }
 }
 
+fn run_step_down(start: MonotonicTime) {
+  half = capacity / 2
+  var books = Pool<Int>.new(5, Settings { capacity, max_age: 1h })
+  loans = borrow(edit books, capacity, start).loans
+  for loan in loans[..half] { books.give_back(loan, start) }
+  for _ in 0..capacity { _ = books.request(1m, start) }
+
+  books.step_down(1)
+  if do_work(edit books, start).retirements != half { panic("an idle member was kept") }
+  for loan in loans[half + 1..] {
+    books.give_back(loan, start)
+    work = do_work(edit books, start)
+    if work.retirements != 1 or work.opens != 0 { panic("the pool didn't step down") }
+  }
+
+  if books.capacity() != 1 { panic("the capacity didn't follow the size") }
+  if books.waiting() != capacity { panic("a waiter lost its place") }
+}
+
 fn run_round_trips(start: MonotonicTime) {
   var books = Pool<Int>.new(2, Settings { capacity: 16, max_age: 1h }), served = 0
   for n in 0..round_trips {
@@ -145,6 +164,7 @@ fn main() {
   run_upkeep(after_crowd)
   after_upkeep = Clock.monotonic()
   run_changes(after_upkeep)
+  run_step_down(after_upkeep)
   after_changes = Clock.monotonic()
   run_round_trips(after_changes)
   Console.print("the crowd took {after_crowd - start}")

@@ -38,6 +38,7 @@ data Model {
   pause: Duration? = none,
   paused_until: Duration = 0s,
   is_closed: Bool = false,
+  stepping_to: Int? = none,
 }
 
 fn Model.expiry(self, m: Int) -> Duration {
@@ -69,6 +70,10 @@ fn Model.decide(self, now: Duration) -> Decision? {
   idle = List.filled_by(@members.size, n => n).filter(n => @members[n].status == :idle)
   by_age = idle.sorted_by(m => @expiry(m))
   by_use = idle.sorted_by(m => @members[m].used_at)
+
+  if @stepping_to is some(number) and @in_service() > number and not idle.is_empty() {
+    return :retire(if now >= @expiry(by_age[0]) { by_age[0] } else { by_use[0] })
+  }
 
   if waiting.first() is some(w) and now <= @waiters[w].deadline {
     for m in by_use.reversed() {
@@ -117,7 +122,22 @@ fn Model.set_capacity(edit self, capacity: Int) -> CapacityRefused? {
   if @settings.minimum > allowed { return :below_minimum(@settings.minimum) }
   if @size() > allowed { return :below_size(@size()) }
   @settings.capacity = allowed
+  @stepping_to = none
   none
+}
+
+fn Model.step_down(edit self, number: Int) -> CapacityRefused? {
+  refusal = @set_capacity(number)
+  if refusal is not some(:below_size(_)) { return refusal }
+  @stepping_to = number
+  @follow_size()
+  none
+}
+
+fn Model.follow_size(edit self) {
+  number = @stepping_to else return
+  @settings.capacity = @size()
+  if @size() == number { @stepping_to = none }
 }
 
 // Finds the time to wake by trying every second, for longer than any finite interval or timeout.
@@ -153,6 +173,7 @@ type Step =
   | finish(u8, Bool)
   | report(u8, Report)
   | set_capacity(Share)
+  | step_down(Share)
   | close
 
 type World {
@@ -186,6 +207,7 @@ fn World.step(edit self, step: Step) {
       @report(@jobs.size - 1 - Int(pick) % @jobs.size, report)
     }
     :set_capacity(share) => expect refusal_of(edit @real, share) == @model.set_capacity(share)
+    :step_down(share) => expect refusal_to_step(edit @real, share) == @model.step_down(share)
     :close => {
       expect @real.close() == @model.waiting().map(w => @requests[w])
       for edit waiter in @model.waiters { waiter.is_waiting = false }
@@ -296,6 +318,8 @@ fn Model.accept(edit self, m: Int, report: Report, time: Duration) {
     @pause = pause
     @paused_until = now + pause
   }
+
+  @follow_size()
 }
 
 fn is_accepted(edit real: Pool<Int>, job: Job, report: Report, now: MonotonicTime) -> Bool {
@@ -313,6 +337,11 @@ fn is_accepted(edit real: Pool<Int>, job: Job, report: Report, now: MonotonicTim
 
 fn refusal_of(edit real: Pool<Int>, capacity: Int) -> CapacityRefused? {
   real.set_capacity(capacity) catch reason { return reason }
+  none
+}
+
+fn refusal_to_step(edit real: Pool<Int>, capacity: Int) -> CapacityRefused? {
+  real.step_down(capacity) catch reason { return reason }
   none
 }
 
@@ -406,6 +435,7 @@ fn run_and_shut_down(seed: u64, steps: Int, settings: Settings, changes_capacity
   var rng = random.new(seed), world = World.new(settings)
   for _ in 0..steps {
     if changes_capacity and rng.below(6) == 0 { world.step(:set_capacity(rng.below(8) - 1)) }
+    if changes_capacity and rng.below(12) == 0 { world.step(:step_down(rng.below(5))) }
     world.step(match rng.below(21) {
       0..=1 => :request(rng.below(11) - 1)
       2 => :cancel(u8(rng.below(4)))
