@@ -1,5 +1,6 @@
 import pool { Pool, Settings }
 import ./helpers { at, expect_loan, expect_open, expect_rest, expect_time_out, new_pool }
+import ./site { Site }
 
 test "the pause after a failed open doubles up to its limit, and stays there" {
   var names = new_pool(1), now = 0s
@@ -51,4 +52,42 @@ test "a first pause that's longer than the longest is cut down to it" {
   expect_rest(edit names, 0s, until: 5s)
   names.open_failed(expect_open(edit names, 5s), at(5s))
   expect_rest(edit names, 5s, until: 10s)
+}
+
+// One open fails at 0s, so its pause ends at 100ms. Five requests then come at `time`.
+fn rush_after_failure(time: Duration) -> Site {
+  var site = Site.new(Settings { capacity: 5, max_age: 1h })
+  site.opens_fail = true
+  site.request(0s, timeout: 50ms)
+  expect site.run_until(1s) == "0s open, 50ms time out"
+  site.opens_fail = false
+  site.open_time = 3s
+  for _ in 0..5 { site.request(time, timeout: 5s) }
+  site
+}
+
+test "an open that's ordered the longest pause after the last one ended forgets the failure" {
+  time = each(24h, 10.1s)
+  var site = rush_after_failure(time)
+  expect site.names.count(:opening) == 5
+  _ = site.run_until(time + 3s)
+  expect site.names.count(:lent) == 5
+}
+
+test "an open that's ordered any sooner goes alone, however long it takes" {
+  var site = rush_after_failure(10s)
+  expect site.run_until(13s - 1us) == "10s open"
+  expect site.run_until(13s) == "13s lend B" + ", 13s open".repeat(4)
+  expect site.run_until(15s) == "15s time out" + ", 15s time out".repeat(3)
+}
+
+test "a day after an outage, a failed open gets the first pause" {
+  var site = Site.new(Settings { capacity: 5, max_age: 1h })
+  site.opens_fail = true
+  site.request(0s, timeout: 30s)
+  expect site.run_until(1m).ends_with("22.7s open, 30s time out")
+  site.request(24h, timeout: 5s)
+  site.opens_fail = false
+  retried_at = 24h + 100ms
+  expect site.run_until(24h + 5s) == "{24h} open, {retried_at} open, {retried_at} lend K"
 }
