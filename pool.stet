@@ -538,6 +538,15 @@ pub fn Pool.next(edit self, now: MonotonicTime) -> Action<T>? {
 
   claim if result is none { not @owes_open(@clock) and not @owes_replacement(@clock) }
 
+  // An open that's ordered long after the last pause starts afresh. Nothing else that `next` does
+  // forgets a failure, and nor does time passing.
+  claim if result is some(:open(_))
+      and old @retry.paused_until + @settings.longest_retry_pause <= @clock {
+    not @are_opens_failing()
+  } else {
+    @retry == old @retry
+  }
+
   // At its very deadline, a waiter only times out if there's nothing to lend or to open.
   claim if result is some(:time_out(request)) and (old self).waiter(request)?.deadline == @clock {
     @has_no_idle_member() and not (old self).owes_open(@clock)

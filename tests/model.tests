@@ -239,6 +239,9 @@ fn World.next(edit self) {
   now = @model.hear(@reported_time())
   expected = @model.decide(now)
   expect @real.next(at(@reported_time())).map(action => @carry_out(action)) == expected
+  if expected == :open and now - @model.paused_until >= @model.settings.longest_retry_pause {
+    @model.pause = none
+  }
 }
 
 // Notes an action in the model, and returns it in the model's terms.
