@@ -20,6 +20,8 @@ These hold with any settings, and however the capacity is changed, also while it
 10. A change of capacity that's refused changes nothing.
 11. While it steps down to a number, the pool opens nothing, and never rests with an idle member while
     more than that number are in service.
+12. Failed opens are forgotten only when an open succeeds, or is ordered at least the longest pause
+    after the last pause ended.
 
 ## Other rules
 ### Time
@@ -49,10 +51,12 @@ These hold with any settings, and however the capacity is changed, also while it
   on, so a slow check can lead to another open.
 - An open counts toward both the minimum and a waiter, whichever it was ordered for.
 - An open that's under way isn't called off when its waiter leaves. The member becomes idle.
-- Opens are failing from a failed open until one succeeds. Meanwhile every open waits for the pause,
+- Opens are failing from a failed open until it's forgotten. Meanwhile every open waits for the pause,
   and goes alone. Those for the minimum or for renewal are retried with nobody waiting.
-- An open that fails during a pause doesn't lengthen it, and any success ends it. Pauses have no
-  jitter, and a failed check or a discarded member doesn't cause one.
+- Each event in rule 12 forgets the failures: the pause ends, opens go side by side, and the next
+  pause is the first.
+- An open that fails during a pause doesn't lengthen it. Pauses have no jitter, and a failed check or
+  a discarded member doesn't cause one.
 - No pause is longer than `longest_retry_pause`, even if `first_retry_pause` is.
 
 ### Retiring

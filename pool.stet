@@ -30,7 +30,7 @@ pub data Settings {
   max_age: Interval,            // A member's age starts when it's reported as opened.
   check_after: Interval = 30s,  // A member is checked when it has been idle for this long.
 
-  // Opening pauses after a failure. Each pause is twice the last, until an open succeeds.
+  // Opening pauses after a failure. Each pause is twice the last, until failures are forgotten.
   first_retry_pause: Interval = 100ms,
   longest_retry_pause: Interval = 10s,
 
@@ -182,7 +182,7 @@ pub unique type Pool<T: Owned> {
   }
 
   // Only a failed open holds opening back, and never for more than the longest pause.
-  claim every pub method except [opened, open_failed] { @retry == old @retry }
+  claim every pub method except [opened, open_failed, next] { @retry == old @retry }
   claim @retry.first_pause == @settings.first_retry_pause
   claim @retry.longest_pause == @settings.longest_retry_pause
   claim @retry.paused_until <= @clock + @settings.longest_retry_pause
@@ -294,7 +294,7 @@ pub fn Pool.opened(edit self, ticket: Ticket, take member: T, now: MonotonicTime
 
   if @members.status_of(ticket) is not some(:opening) { fail :member(member) }
   @clock = max(@clock, now)
-  @retry.note_success()
+  @retry.forget_failures()
 
   // This doesn't count back from the expiry, which stops at the end of time. A new member could
   // then be aging at once, and so would each of its replacements.
@@ -600,7 +600,10 @@ pub fn Pool.next(edit self, now: MonotonicTime) -> Action<T>? {
   }
 
   match @due_job() {
-    some(:open) => return :open(@members.start_opening())
+    some(:open) => {
+      @retry.note_open(@clock)
+      return :open(@members.start_opening())
+    }
     some(:check(id)) => return :check(@members.hand_out(id, :checking))
     some(:retire(id)) => return @retire(id)
     none => {}
@@ -790,7 +793,7 @@ internal spec fn Pool.is_done_with(self, request: Request) -> Bool {
   @has_issued(request) and not @is_waiting(request)
 }
 
-// Whether an open has failed, and none has succeeded since.
+// Whether an open has failed, and that hasn't been forgotten.
 internal spec fn Pool.are_opens_failing(self) -> Bool { @retry.pauses > 0 }
 
 // Counts the members that are idle, lent or being checked.

@@ -5,7 +5,7 @@ import backoff
 pub type Retry {
   pub readonly first_pause: Duration,
   pub readonly longest_pause: Duration,
-  pub readonly pauses: Size = 0,  // How many there have been since an open last succeeded.
+  pub readonly pauses: Size = 0,  // How many there have been since failures were last forgotten.
   pub readonly paused_until: MonotonicTime = MonotonicTime.distant_past(),
 }
   claim if @pauses == 0 { @paused_until == MonotonicTime.distant_past() }
@@ -14,7 +14,7 @@ pub fn Retry.new(first_pause: Duration, longest_pause: Duration) -> Retry {
   Retry { first_pause, longest_pause }
 }
 
-// Whether an open has failed, and none has succeeded since.
+// Whether an open has failed, and that hasn't been forgotten.
 pub fn Retry.is_failing(self) -> Bool { @pauses > 0 }
 
 // Returns the earliest time for another open, given how many are under way. While opens are
@@ -30,4 +30,9 @@ pub fn Retry.note_failure(edit self, now: MonotonicTime) {
   @paused_until = now + backoff.delay_after(@pauses, @first_pause, @longest_pause)
 }
 
-pub fn Retry.note_success(edit self) { self = Retry.new(@first_pause, @longest_pause) }
+// Notes that an open has been ordered. Failures from long before it say nothing of how it will go.
+pub fn Retry.note_open(edit self, now: MonotonicTime) {
+  if @paused_until + @longest_pause <= now { @forget_failures() }
+}
+
+pub fn Retry.forget_failures(edit self) { self = Retry.new(@first_pause, @longest_pause) }
