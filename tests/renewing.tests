@@ -23,7 +23,22 @@ test "while opens fail, an aging member serves until its maximum age" {
   expect site.run_until(57s) == tries.map(time => "{time}s open").join(", ")
   site.request(58s)
   site.give_back("A", 59s)
-  expect site.run_until(63s) == "58s lend A, 60s retire A, 62.7s open"
+  expect site.run_until(63s)
+    == "58s lend A, 60s retire A, 60s open, 60.1s open, 60.3s open, 60.7s open, 61.5s open"
+}
+
+test "when the last member has closed, another is opened without a pause" {
+  var site = Site.new(with_room)
+  site.close_time = 1s
+  expect site.run_until(0s) == "0s open"
+
+  // The database allows one session, so opens fail until A has closed. Those were B to H.
+  site.opens_fail = true
+  expect site.run_until(60s).ends_with("53.1s open, 56.3s open, 60s retire A")
+  site.request(60.5s, timeout: 1s)
+  expect site.run_until(61s - 1us) == ""
+  site.opens_fail = false
+  expect site.run_until(70s) == "61s open, 61s lend I"
 }
 
 test "a full pool is renewed one member at a time" {

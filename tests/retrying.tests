@@ -1,5 +1,7 @@
 import pool { Pool, Settings }
-import ./helpers { at, expect_loan, expect_open, expect_rest, expect_time_out, new_pool }
+import ./helpers {
+  at, borrow_new, expect_loan, expect_open, expect_rest, expect_retire, expect_time_out, new_pool,
+}
 import ./site { Site }
 
 test "the pause after a failed open doubles up to its limit, and stays there" {
@@ -90,4 +92,33 @@ test "a day after an outage, a failed open gets the first pause" {
   site.opens_fail = false
   retried_at = 24h + 100ms
   expect site.run_until(24h + 5s) == "{24h} open, {retried_at} open, {retried_at} lend K"
+}
+
+test "failures are forgotten when the last member is closed or lost, and not before" {
+  var names = new_pool(3)
+  lent = borrow_new(edit names, "lent", 0s)
+  names.discard(borrow_new(edit names, "closing", 0s))
+  closing = expect_retire(edit names, "closing", 0s)
+  _ = names.request(1m, at(0s))
+  names.open_failed(expect_open(edit names, 0s), at(0s))
+
+  is_lost_first = each(true, false)
+  if is_lost_first { names.lost(lent.ticket) } else { names.retired(closing) }
+  expect_rest(edit names, 0s, until: 100ms)
+  if is_lost_first { names.retired(closing) } else { names.lost(lent.ticket) }
+  _ = expect_open(edit names, 0s)
+}
+
+test "an open under way doesn't keep the failures once the last member has gone" {
+  var names = new_pool(3)
+  loan = borrow_new(edit names, "a", 0s)
+  _ = names.request(1m, at(0s))
+  names.open_failed(expect_open(edit names, 0s), at(0s))
+  trial = expect_open(edit names, 100ms)
+  _ = names.request(1m, at(100ms))
+  expect_rest(edit names, 100ms, until: 1m)
+
+  names.lost(loan.ticket)
+  for ticket in [trial, expect_open(edit names, 100ms)] { names.open_failed(ticket, at(1s)) }
+  expect_rest(edit names, 1s, until: 1.1s)
 }
