@@ -187,6 +187,11 @@ pub unique type Pool<T: Owned> {
   claim @retry.longest_pause == @settings.longest_retry_pause
   claim @retry.paused_until <= @clock + @settings.longest_retry_pause
 
+  // The pool's own members may be why opens failed, so no failure outlasts the last of them.
+  claim every pub method {
+    if @has_emptied(old self) { not @are_opens_failing() }
+  }
+
   // Only `close` closes a pool, nothing reopens it, and nobody waits for a closed one.
   claim every pub method except [close] { @is_closed == old @is_closed }
   claim if @is_closed {
@@ -942,6 +947,11 @@ spec fn Pool.has_settled(self, ticket: Ticket, before: Pool<T>) -> Bool {
 // Whether a ticket's member is gone, and has left room for just one other.
 spec fn Pool.has_freed_place(self, ticket: Ticket, before: Pool<T>) -> Bool {
   @members.get(ticket.member_id) is none and @size() == before.size() - 1
+}
+
+// Whether the last member that was in service or being closed has gone.
+spec fn Pool.has_emptied(self, before: Pool<T>) -> Bool {
+  before.serving() + before.count(:closing) > 0 and @serving() + @count(:closing) == 0
 }
 
 // Whether one member has gone from idle to `status` with the same expiry and last use, and the

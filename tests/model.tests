@@ -322,6 +322,7 @@ fn Model.accept(edit self, m: Int, report: Report, time: Duration) {
     @paused_until = now + pause
   }
 
+  if report is :retired | :lost and @in_service() == 0 and @count(:closing) == 0 { @pause = none }
   @follow_size()
 }
 
