@@ -20,8 +20,9 @@ These hold with any settings, and however the capacity is changed, also while it
 10. A change of capacity that's refused changes nothing.
 11. While it steps down to a number, the pool opens nothing, and never rests with an idle member while
     more than that number are in service.
-12. Failed opens are forgotten only when an open succeeds, or is ordered at least the longest pause
-    after the last pause ended.
+12. Failed opens are forgotten only when an open succeeds, when one is ordered at least the longest
+    pause after the last pause ended, or when a member that's reported closed or lost leaves none in
+    service or being closed.
 
 ## Other rules
 ### Time

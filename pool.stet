@@ -182,7 +182,9 @@ pub unique type Pool<T: Owned> {
   }
 
   // Only a failed open holds opening back, and never for more than the longest pause.
-  claim every pub method except [opened, open_failed, next] { @retry == old @retry }
+  claim every pub method except [opened, open_failed, next] {
+    @retry == old @retry or @has_emptied(old self)
+  }
   claim @retry.first_pause == @settings.first_retry_pause
   claim @retry.longest_pause == @settings.longest_retry_pause
   claim @retry.paused_until <= @clock + @settings.longest_retry_pause
@@ -373,7 +375,7 @@ pub fn Pool.lost(edit self, ticket: Ticket) fails Refused<T> {
   claim if succeeds { @has_freed_place(ticket, old self) }
 
   if @members.record_of_loan(ticket) is none { fail :ticket(ticket) }
-  @free_place(ticket)
+  @note_closed(ticket)
 }
 
 // Reports that a `:retire` is done, which makes room for another member.
@@ -384,7 +386,7 @@ pub fn Pool.retired(edit self, ticket: Ticket) fails Refused<T> {
   claim if succeeds { @has_freed_place(ticket, old self) }
 
   if @members.status_of(ticket) is not some(:closing) { fail :ticket(ticket) }
-  @free_place(ticket)
+  @note_closed(ticket)
 }
 
 // Raises or lowers the capacity. Call `next` afterward, since there may be new room to use.
@@ -752,6 +754,15 @@ fn Pool.shelve(
 
   check_at = @clock + @settings.check_after
   @members.take_in(ticket.member_id, member, aging_at, expires_at, check_at, used_at)
+}
+
+// Frees the place of a member that had been open. If it was the last, earlier failures are
+// forgotten, since the pool's own members may have been what left no room for another.
+fn Pool.note_closed(edit self, ticket: Ticket) {
+  proved require @members.status_of(ticket) is not none
+
+  @free_place(ticket)
+  if @members.size() == @members.opening { @retry.forget_failures() }
 }
 
 // Forgets a member that's gone. If the pool is stepping down, its place goes with it.
