@@ -41,6 +41,19 @@ test "when the last member has closed, another is opened without a pause" {
   expect site.run_until(70s) == "61s open, 61s lend I"
 }
 
+test "a slow close holds up the retirement of an aging member, but not its replacement" {
+  var site = Site.new(Settings { ..with_room, capacity: 10 })
+  for _ in 0..2 { site.request(0s) }
+  expect site.run_until(0s) == "0s open, 0s lend A, 0s open, 0s lend B"
+  site.open_time = 3s
+  site.close_time = 30s
+  site.give_back("A", 1s)
+  site.discard("B", 49s)
+  site.close_time = 0s
+  site.request(61s, timeout: 1s)
+  expect site.run_until(100s) == "49s retire B, 50s open, 60s retire A, 61s lend C"
+}
+
 test "a full pool is renewed one member at a time" {
   var site = Site.new(Settings { ..with_room, capacity: 3, minimum: 3 })
   expect site.run_until(0s) == "0s open, 0s open, 0s open"
