@@ -524,6 +524,7 @@ pub fn Pool.next(edit self, now: MonotonicTime) -> Action<T>? {
     @serving() >= @settings.minimum
       or (@serving() == @settings.minimum - 1
         and @size() == @settings.capacity
+        and (old self).count(:closing) == 0
         and (old self).awaits_renewal(ticket.member_id, @clock))
   }
 
@@ -698,7 +699,7 @@ fn Pool.next_upkeep_at(self) -> MonotonicTime? {
 // Returns when to take the next step in renewing the oldest idle member, and what that is.
 fn Pool.next_renewal(self) -> (MonotonicTime, Job)? {
   claim every id: Int {
-    if @awaits_renewal(id, @clock) and @renews_by_retiring() {
+    if @awaits_renewal(id, @clock) and @renews_by_retiring() and @count(:closing) == 0 {
       result is some((time, :retire(_))) and time <= @clock
     }
   }
@@ -868,7 +869,7 @@ spec fn Pool.may_retire(self, id: Int, now: MonotonicTime) -> Bool {
     and (@is_closed
       or record.expires_at <= now
       or @has_surplus()
-      or (@awaits_renewal(id, now) and @renews_by_retiring())
+      or (@awaits_renewal(id, now) and @renews_by_retiring() and @count(:closing) == 0)
       or @is_spare(id, now))
 }
 
@@ -885,11 +886,10 @@ spec fn Pool.is_spare(self, id: Int, now: MonotonicTime) -> Bool {
     and record.used_at + @settings.idle_limit <= now
 }
 
-// Whether a member is aging, and none is being opened or closed.
+// Whether a member is aging, and none is being opened.
 spec fn Pool.awaits_renewal(self, id: Int, now: MonotonicTime) -> Bool {
   @settings.renewal_lead > 0s
     and @count(:opening) == 0
-    and @count(:closing) == 0
     and @members.get(id) is some(record)
     and record.status is :idle
     and record.aging_at <= now

@@ -88,11 +88,10 @@ fn Model.decide(self, now: Duration) -> Decision? {
   }
 
   aging = by_age.filter(m => @expiry(m) - now <= @settings.renewal_lead)
-  is_renewing = not aging.is_empty() and @count(:opening) + @count(:closing) == 0
+  is_renewing = not aging.is_empty() and @count(:opening) == 0
   has_surplus = @in_service() > @settings.minimum
-  if is_renewing and (@size() == @settings.capacity or (has_surplus and @pause is none)) {
-    return :retire(aging[0])
-  }
+  retires_first = @size() == @settings.capacity or (has_surplus and @pause is none)
+  if is_renewing and retires_first and @count(:closing) == 0 { return :retire(aging[0]) }
 
   if @settings.idle_limit < forever and has_surplus {
     for m in by_use {
@@ -100,7 +99,7 @@ fn Model.decide(self, now: Duration) -> Decision? {
     }
   }
 
-  if is_renewing and @may_open(now) { return :open }
+  if is_renewing and not retires_first and @may_open(now) { return :open }
   for m in idle.sorted_by(m => @check_time(m)) {
     if now >= @check_time(m) { return :check(m) }
   }
