@@ -66,9 +66,9 @@ These hold with any settings, and however the capacity is changed, also while it
 - An idle limit of `forever` (about 31 years) or more never runs out, even if the maximum age is longer.
 - The renewal lead is at least 0, and less than the maximum age. An idle member is aging once it's
   within the lead of that age, that instant included, and can still be lent.
-- While a member is aging and none is being opened or closed, the oldest aging one is retired if the
-  pool is full, or if more than the minimum are in service and opens aren't failing. Otherwise another
-  is opened, and the old one serves meanwhile.
+- While a member is aging and none is being opened, the oldest aging one is retired if the pool is
+  full, or if more than the minimum are in service and opens aren't failing. That waits until none is
+  being closed. Otherwise another is opened, even during a close, and the old one serves meanwhile.
 - A member that's aging and due for a check has its replacement ordered first, and is then checked.
 - A member that can be lent to a waiter isn't retired early, except to step down. One that can be
   retired isn't checked.

@@ -704,10 +704,11 @@ fn Pool.next_renewal(self) -> (MonotonicTime, Job)? {
     }
   }
 
-  if @settings.renewal_lead == 0s or @members.opening > 0 or @members.closing > 0 { return none }
+  if @settings.renewal_lead == 0s or @members.opening > 0 { return none }
   (id, oldest) = try @members.oldest()
   is_full = @members.size() >= @settings.capacity
   if is_full or (@members.in_service() > @settings.minimum and not @retry.is_failing()) {
+    if @members.closing > 0 { return none }
     (oldest.aging_at, :retire(id))
   } else {
     (max(oldest.aging_at, @retry.paused_until), :open)
