@@ -355,12 +355,11 @@ test "after a burst, the database is left with the minimum"
   })
 }
 
-// Each connect takes half a second.
-type SlowDatabase {}
+type SlowDatabase { connect_time: Duration = 500ms }
 
 SlowDatabase is Database {
   fn connect(self) -> Database.connect {
-    _ = tasks.sleep(500ms)
+    _ = tasks.sleep(@connect_time)
     :connected(Sessions.open())
   }
 
@@ -499,4 +498,22 @@ test "whatever its load, the pool is within its latest share once the loans that
     _ = tasks.sleep(60ms)
     expect Connections.capacity() == latest and Sessions.size() <= latest
   }))
+}
+
+// The largest minimum orders more connects than can run at once.
+test "a client is answered at its deadline, however many jobs are under way" (timeouts: [u8; 3])
+    with Connections =
+        new_desk(Settings { capacity: 20_000, max_age: 1h, minimum: each(0, 600, 20_000) }),
+      Sessions = Ledger {},
+      Database = SlowDatabase { connect_time: 900ms } {
+  sim.set_max_delay(0ms)
+  with_pool(() => {
+    _ = tasks.sleep(100ms)
+    for millis in timeouts {
+      timeout = Int(millis) * 1ms
+      start = Clock.monotonic()
+      expect with_connection(timeout, _ => true) fails :no_connection
+      expect Clock.monotonic() - start == timeout
+    }
+  })
 }
