@@ -18,7 +18,7 @@ type Job = open(Ticket) | check(Loan<Connection>) | retire(Ticket, Connection)
 type Answer = served(Loan<Connection>) | turned_away
 type Trouble = no_connection | broken
 
-const changed = tasks.Notify.new()  // This wakes the pool's task.
+const changed = tasks.Notify.new()  // This wakes the pool's tasks.
 
 // Tasks share the pool through this port. Each method runs with no other task in between.
 shared port Connections = Desk {
@@ -33,6 +33,7 @@ shared port Connections = Desk {
   step_down,
   close,
   next_job,
+  wake,
   time_to_wake,
   is_done,
 }
@@ -112,20 +113,14 @@ fn Desk.close(edit self) {
   @follow_up(Clock.monotonic())
 }
 
-fn Desk.next_job(edit self) -> Job? {
-  @catch_up(Clock.monotonic())
-  @jobs.pop_front()
-}
+fn Desk.next_job(edit self) -> Job? { @jobs.pop_front() }
 
-// Acts on a report, at the report's own time. If that were left to the pool's task, a deadline
-// could pass first, and a client would be turned away beside an idle connection.
+fn Desk.wake(edit self) { @follow_up(Clock.monotonic()) }
+
+// Answers whoever can be answered, and queues the jobs that take time. Each report does this at its
+// own time. If that were left to the pool's tasks, a deadline could pass first, and a client would
+// be turned away beside an idle connection.
 fn Desk.follow_up(edit self, now: MonotonicTime) {
-  @catch_up(now)
-  changed.wake_all()
-}
-
-// Answers whoever can be answered, and queues the jobs that take time.
-fn Desk.catch_up(edit self, now: MonotonicTime) {
   while @books.next(now) is some(action) {
     match take action {
       :open(ticket) => @jobs.push_back(:open(ticket))
@@ -135,6 +130,8 @@ fn Desk.catch_up(edit self, now: MonotonicTime) {
       :time_out(request) => @answer(request, :turned_away)
     }
   }
+
+  changed.wake_all()
 }
 
 fn Desk.answer(edit self, request: Request, take answer: Answer) {
@@ -151,12 +148,22 @@ fn Desk.is_done(self) -> Bool { @books.is_closed and @books.size() == 0 }
 // Does the pool's jobs side by side, until it has been closed and is empty. Stop it by
 // `Connections.close`, since canceling it leaves the connections open. Start it before any client
 // comes, so that it can open the minimum.
-fn look_after_pool() { tasks.workers(wait_for_job, do_job) }
+fn look_after_pool() {
+  _ = tasks.all(keep_time, () => tasks.workers(wait_for_job, do_job))
+}
+
+// Wakes the pool when it asks. This can't be left to `wait_for_job`, which isn't called while all
+// the workers are busy.
+fn keep_time() {
+  while not tasks.is_canceled() and not Connections.is_done() {
+    if changed.wait(Connections.time_to_wake()) is not :woke { Connections.wake() }
+  }
+}
 
 fn wait_for_job() -> tasks.Next<Job> {
   while not tasks.is_canceled() and not Connections.is_done() {
     if Connections.next_job() is some(job) { return :ok(job) }
-    _ = changed.wait(Connections.time_to_wake())
+    _ = changed.wait()
   }
 
   :done
