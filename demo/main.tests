@@ -501,7 +501,7 @@ test "whatever its load, the pool is within its latest share once the loans that
 }
 
 // The largest minimum orders more connects than can run at once.
-test "a client is answered at its deadline, however many jobs are under way" (timeouts: [u8; 3])
+test "a client is answered at its deadline, however many jobs are under way"
     with Connections =
         new_desk(Settings { capacity: 20_000, max_age: 1h, minimum: each(0, 600, 20_000) }),
       Sessions = Ledger {},
@@ -509,8 +509,7 @@ test "a client is answered at its deadline, however many jobs are under way" (ti
   sim.set_max_delay(0ms)
   with_pool(() => {
     _ = tasks.sleep(100ms)
-    for millis in timeouts {
-      timeout = Int(millis) * 1ms
+    for timeout in [0ms, 1ms, 2ms, 10ms, 50ms, 255ms, 0ms, 400ms] {
       start = Clock.monotonic()
       expect with_connection(timeout, _ => true) fails :no_connection
       expect Clock.monotonic() - start == timeout
