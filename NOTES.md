@@ -1,7 +1,10 @@
 # Notes
 
 ## Open questions about the spec
-None.
+- **Do old programs have to keep their proofs, as well as build?** Since a step down lowers the capacity
+  as members go, a program's own claim that `retired`, `lost` or `open_failed` keeps the capacity is no
+  longer true of every pool. Such a program builds and runs as before, but its claim is only proved
+  once it also says that `target` is that capacity. We take that as the price of stepping down.
 
 ## Rules that must always hold
 These hold with any settings, and however the capacity is changed, also while it steps down.

@@ -108,7 +108,8 @@ pub unique type Pool<T: Owned> {
   id: Int,
   pub readonly settings: Settings,
   pub readonly is_closed: Bool = false,
-  target: Capacity,  // The capacity that was last asked for. The pool steps down while it has more.
+  // The capacity that was last asked for. The pool is stepping down while it has more members.
+  pub readonly target: Capacity,
   members: Roster<T>,
   waiters: Line = Line.new(),
   retry: Retry,

@@ -10,7 +10,7 @@ test "a busy pool steps down as its members come back, ahead of a waiter" {
   for _ in 0..6 { site.request(0s, timeout: 10s) }
   _ = site.run_until(0s)
   site.step_down(2, 1s)
-  expect site.names.capacity() == 5
+  expect site.names.capacity() == 5 and site.names.target == 2
 
   site.give_back("A", 2s)
   expect site.names.capacity() == 5
