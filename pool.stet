@@ -778,6 +778,10 @@ fn Pool.free_place(edit self, ticket: Ticket) {
 
 fn Pool.retire(edit self, id: Int) -> Action<T> {
   proved require @members.get(id)?.status == :idle
+  claim result is :retire(ticket, member)
+    and ticket.member_id == id
+    and @has_handed_out(ticket, member, :closing, old self)
+  claim @serving() == (old self).serving() - 1
 
   loan = @members.hand_out(id, :closing)
   :retire(loan.ticket, take loan.member)
