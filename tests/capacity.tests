@@ -53,9 +53,7 @@ test "a raise doesn't end a pause, or let opens go together while they're failin
   site.opens_fail = false
   site.open_time = 1s
   site.set_capacity(3, 0.05s)
-
-  // The open that failed was A's.
-  expect site.run_until(2s) == "0s open, 100ms open, 1.1s lend B, 1.1s open, 1.1s open"
+  expect site.run_until(2s) == "0s open, 100ms open, 1.1s lend A, 1.1s open, 1.1s open"
 }
 
 const renewing = Settings { capacity: 1, max_age: 60s, minimum: 1, renewal_lead: 10s }

@@ -32,13 +32,13 @@ test "when the last member has closed, another is opened without a pause" {
   site.close_time = 1s
   expect site.run_until(0s) == "0s open"
 
-  // The database allows one session, so opens fail until A has closed. Those were B to H.
+  // The database allows one session, so opens fail until A has closed.
   site.opens_fail = true
   expect site.run_until(60s).ends_with("53.1s open, 56.3s open, 60s retire A")
   site.request(60.5s, timeout: 1s)
   expect site.run_until(61s - 1us) == ""
   site.opens_fail = false
-  expect site.run_until(70s) == "61s open, 61s lend I"
+  expect site.run_until(70s) == "61s open, 61s lend B"
 }
 
 test "a slow close holds up the retirement of an aging member, but not its replacement" {

@@ -79,7 +79,7 @@ test "an open that's ordered the longest pause after the last one ended forgets 
 test "an open that's ordered any sooner goes alone, however long it takes" {
   var site = rush_after_failure(10s)
   expect site.run_until(13s - 1us) == "10s open"
-  expect site.run_until(13s) == "13s lend B" + ", 13s open".repeat(4)
+  expect site.run_until(13s) == "13s lend A" + ", 13s open".repeat(4)
   expect site.run_until(15s) == "15s time out" + ", 15s time out".repeat(3)
 }
 
@@ -91,7 +91,7 @@ test "a day after an outage, a failed open gets the first pause" {
   site.request(24h, timeout: 5s)
   site.opens_fail = false
   retried_at = 24h + 100ms
-  expect site.run_until(24h + 5s) == "{24h} open, {retried_at} open, {retried_at} lend K"
+  expect site.run_until(24h + 5s) == "{24h} open, {retried_at} open, {retried_at} lend A"
 }
 
 test "failures are forgotten when the last member is closed or lost, and not before" {

@@ -5,7 +5,8 @@ import ./helpers { at }
 
 type Report = opened(Ticket) | open_failed(Ticket) | give_back(Loan<Text>) | retired(Ticket)
 
-// Members are named A, B, C and so on, in the order of their opens.
+// Members are named A, B, C and so on, in the order that they're reported as opened. An open
+// that fails takes no name.
 pub type Site {
   pub names: Pool<Text>,
   pub open_time: Duration = 0s,
@@ -13,6 +14,7 @@ pub type Site {
   pub opens_fail: Bool = false,
   pub readonly checks: List<Text> = [],  // The members that have passed a check, once for each.
   now: Duration = 0s,
+  named: Int = 0,  // How many members have been given a name.
   log: List<Text> = [],
   loans: Map<Text, Loan<Text>> = Map(),
   reports: SortedMap<(Duration, Int), Report> = SortedMap.new(),  // The keys are (time, member id).
@@ -67,7 +69,7 @@ fn Site.advance(edit self, end: Duration) {
       @start(@names.next(at(@now)) else panic("the pool was woken for nothing"))
     } else if @reports.pop_first() is some(entry) {
       match entry.value {
-        :opened(ticket) => @names.opened(ticket, name_of(ticket), at(@now))
+        :opened(ticket) => @names.opened(ticket, @next_name(), at(@now))
         :open_failed(ticket) => @names.open_failed(ticket, at(@now))
         :give_back(loan) => @names.give_back(loan, at(@now))
         :retired(ticket) => @names.retired(ticket)
@@ -108,4 +110,8 @@ fn Site.schedule(edit self, ticket: Ticket, delay: Duration, report: Report) {
   _ = @reports.put((@now + delay, ticket.member_id), report)
 }
 
-fn name_of(ticket: Ticket) -> Text { "{Char(u8('A' + ticket.member_id))}" }
+fn Site.next_name(edit self) -> Text {
+  name = "{Char(u8('A' + @named))}"
+  @named += 1
+  name
+}
