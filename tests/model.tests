@@ -89,11 +89,11 @@ fn Model.decide(self, now: Duration) -> Decision? {
 
   aging = by_age.filter(m => @expiry(m) - now <= @settings.renewal_lead)
   is_renewing = not aging.is_empty() and @count(:opening) == 0
-  has_surplus = @in_service() > @settings.minimum
-  retires_first = @size() == @settings.capacity or (has_surplus and @pause is none)
+  is_above_minimum = @in_service() > @settings.minimum
+  retires_first = @size() == @settings.capacity or (is_above_minimum and @pause is none)
   if is_renewing and retires_first and @count(:closing) == 0 { return :retire(aging[0]) }
 
-  if @settings.idle_limit < forever and has_surplus {
+  if @settings.idle_limit < forever and is_above_minimum {
     for m in by_use {
       if now - @members[m].used_at >= @settings.idle_limit { return :retire(m) }
     }
@@ -205,8 +205,8 @@ fn World.step(edit self, step: Step) {
     :report(pick, report) => if not @jobs.is_empty() {
       @report(@jobs.size - 1 - Int(pick) % @jobs.size, report)
     }
-    :set_capacity(share) => expect refusal_of(edit @real, share) == @model.set_capacity(share)
-    :step_down(share) => expect refusal_to_step(edit @real, share) == @model.step_down(share)
+    :set_capacity(n) => expect refusal_of(() => @real.set_capacity(n)) == @model.set_capacity(n)
+    :step_down(n) => expect refusal_of(() => @real.step_down(n)) == @model.step_down(n)
     :close => {
       expect @real.close() == @model.waiting().map(w => @requests[w])
       for edit waiter in @model.waiters { waiter.is_waiting = false }
@@ -338,13 +338,9 @@ fn is_accepted(edit real: Pool<Int>, job: Job, report: Report, now: MonotonicTim
   true
 }
 
-fn refusal_of(edit real: Pool<Int>, capacity: Int) -> CapacityRefused? {
-  real.set_capacity(capacity) catch reason { return reason }
-  none
-}
-
-fn refusal_to_step(edit real: Pool<Int>, capacity: Int) -> CapacityRefused? {
-  real.step_down(capacity) catch reason { return reason }
+// Makes a change of capacity, and returns why it was refused, if it was.
+fn refusal_of(change: fn() fails CapacityRefused) -> CapacityRefused? {
+  change() catch reason { return reason }
   none
 }
 
