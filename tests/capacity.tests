@@ -74,6 +74,16 @@ test "a pool that's full at its new capacity renews a member by retiring it firs
   expect site.run_until(51s) == "50s retire A, 51s open, 51s retire B"
 }
 
+test "a pool that's lowered until it's full retires an aging member even while opens fail" {
+  var site = Site.new(Settings { ..renewing, capacity: 2 })
+  expect site.run_until(0s) == "0s open"
+  site.opens_fail = true
+  expect site.run_until(52s) == "50s open, 50.1s open, 50.3s open, 50.7s open, 51.5s open"
+  site.set_capacity(1, 52s)
+  expect site.run_until(54s)
+    == "52s retire A, 52s open, 52.1s open, 52.3s open, 52.7s open, 53.5s open"
+}
+
 test "a raise makes up the minimum while a member is still closing" {
   var site = Site.new(Settings { capacity: 1, max_age: 10s, minimum: 1 })
   site.close_time = 5s

@@ -1,4 +1,4 @@
-import pool { Pool, Settings }
+import pool { Pool, Request, Settings }
 import ./helpers {
   at, borrow_new, expect_loan, expect_open, expect_rest, expect_retire, expect_time_out, new_pool,
 }
@@ -121,4 +121,38 @@ test "an open under way doesn't keep the failures once the last member has gone"
   names.lost(loan.ticket)
   for ticket in [trial, expect_open(edit names, 100ms)] { names.open_failed(ticket, at(1s)) }
   expect_rest(edit names, 1s, until: 1.1s)
+}
+
+// Expects two requests to be served at this time, by opens that succeed one after the other.
+fn expect_recovery(edit names: Pool<Text>, requests: [Request], now: Duration) {
+  for n, name in ["A", "B"] {
+    ticket = expect_open(edit names, now)
+    expect names.next(at(now)) is none
+    names.opened(ticket, name, at(now))
+    expect expect_loan(edit names, requests[n], now).member == name
+  }
+}
+
+test "an open that fails partway through a pause lengthens neither that pause nor the next" {
+  var names = Pool<Text>.new(1, Settings { capacity: 5, max_age: 1h })
+  requests = List.filled_by(2, _ => names.request(10s, at(0s)))
+  tickets = List.filled_by(2, _ => expect_open(edit names, 0s))
+  names.open_failed(tickets[0], at(0s))
+  expect_rest(edit names, 0s, until: 10s)
+  names.open_failed(tickets[1], at(0.05s))
+  expect_rest(edit names, 0.05s, until: 0.1s)
+  names.open_failed(expect_open(edit names, 0.1s), at(0.1s))
+  expect_rest(edit names, 0.1s, until: 0.3s)
+  expect_recovery(edit names, requests, 0.3s)
+}
+
+test "a failure still counts when a slow open that was ordered before it fails too" {
+  var names = Pool<Text>.new(1, Settings { capacity: 5, max_age: 1h })
+  requests = List.filled_by(2, _ => names.request(60s, at(0s)))
+  tickets = List.filled_by(2, _ => expect_open(edit names, 0s))
+  names.open_failed(tickets[0], at(1s))
+  expect_rest(edit names, 1s, until: 60s)
+  names.open_failed(tickets[1], at(20s))
+  expect_rest(edit names, 20s, until: 20.2s)
+  expect_recovery(edit names, requests, 20.2s)
 }

@@ -111,3 +111,30 @@ test "a step down calls off no job, and the capacity falls however a member goes
   expect names.capacity() == 1
   _ = expect_open(edit names, 10m)
 }
+
+test "a step down that's eased partway keeps the members that it hasn't retired yet" {
+  var site = Site.new(Settings { capacity: 5, max_age: 1h })
+  site.close_time = 1s
+  for _ in 0..5 { site.request(0s, timeout: 10s) }
+  _ = site.run_until(0s)
+  site.step_down(2, 1s)
+  site.give_back("A", 2s)
+  site.step_down(4, 2.5s)
+  site.give_back("B", 2.6s)
+  expect site.run_until(3s - 1us) == "2s retire A" and site.names.capacity() == 5
+  expect site.run_until(3s) == "" and site.names.capacity() == 4
+  for _ in 0..2 { site.request(4s, timeout: 10s) }
+  expect site.run_until(1m) == "4s lend B, 14s time out"
+}
+
+test "renewal waits for a step down's close, and then goes by the lower capacity" {
+  var site = Site.new(Settings { capacity: 3, max_age: 60s, minimum: 2, renewal_lead: 10s })
+  site.close_time = 5s
+  for _ in 0..3 { site.request(0s, timeout: 10s) }
+  for n, name in ["A", "B", "C"] { site.give_back(name, (n + 1) * 1s) }
+  _ = site.run_until(3s)
+  site.step_down(2, 48s)
+  expect site.run_until(53s - 1us) == "48s retire A" and site.names.capacity() == 3
+  expect site.run_until(53s) == "53s retire B" and site.names.capacity() == 2
+  expect site.run_until(63s) == "58s open, 58s retire C, 63s open"
+}
