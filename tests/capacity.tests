@@ -135,7 +135,7 @@ test "the capacity can't go below the size, whatever the members are doing" {
   expect names.count(:idle) == 4
 }
 
-test "a busy pool can be lowered a step at a time, as its members go" {
+test "a plain change can take away a freed place before a waiter gets it" {
   var names = new_pool(3)
   loans = ["a", "b", "c"].map(name => borrow_new(edit names, name, 0s))
   request = names.request(1m, at(0s))

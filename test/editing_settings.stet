@@ -4,7 +4,7 @@ must only panic explicitly
 
 import pool { Capacity, Interval, Pool, Settings }
 
-pub fn resize(edit all: List<Settings>, capacity: Capacity, max_age: Interval) {
+pub fn set_limits(edit all: List<Settings>, capacity: Capacity, max_age: Interval) {
   for edit settings in all {
     settings.capacity = capacity
     settings.max_age = max_age
@@ -13,7 +13,7 @@ pub fn resize(edit all: List<Settings>, capacity: Capacity, max_age: Interval) {
 
 fn main() {
   var all: List<Settings> = [Settings { capacity: 20, max_age: 1h }]
-  resize(edit all, capacity: 1, max_age: 1s)
+  set_limits(edit all, capacity: 1, max_age: 1s)
   for settings in all {
     if Pool<Int>.new(1, settings).wake_time() is not none { panic("an unused pool has work to do") }
   }
