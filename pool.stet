@@ -108,6 +108,7 @@ CapacityRefused is Shown {
 // It's unique because a copy would lend the same members again.
 pub unique type Pool<T: Owned> {
   id: Int,
+  // Its `capacity` is there for callers to read, and follows from `target` and the size.
   pub readonly settings: Settings,
   pub readonly is_closed: Bool = false,
   // The capacity that was last asked for. The pool is stepping down while it has more members.
@@ -378,7 +379,7 @@ pub fn Pool.lost(edit self, ticket: Ticket) fails Refused<T> {
   claim if succeeds { @has_freed_place(ticket, old self) }
 
   if @members.record_of_loan(ticket) is none { fail :ticket(ticket) }
-  @note_closed(ticket)
+  @note_member_gone(ticket)
 }
 
 // Reports that a `:retire` is done, which makes room for another member.
@@ -389,7 +390,7 @@ pub fn Pool.retired(edit self, ticket: Ticket) fails Refused<T> {
   claim if succeeds { @has_freed_place(ticket, old self) }
 
   if @members.status_of(ticket) is not some(:closing) { fail :ticket(ticket) }
-  @note_closed(ticket)
+  @note_member_gone(ticket)
 }
 
 // Raises or lowers the capacity. Call `next` afterward, since there may be new room to use.
@@ -413,10 +414,8 @@ pub fn Pool.set_capacity(edit self, capacity: Int) fails CapacityRefused {
   // If the new room is needed, the pool asks to be woken at once.
   claim if @owes_open(@clock) or @owes_replacement(@clock) { @wake_time() == @clock }
 
-  allowed = @allowed_capacity(capacity)
-  if allowed < @size() { fail :below_size(@size()) }
-  @target = allowed
-  @settings.capacity = allowed
+  if @allowed_capacity(capacity) < @size() { fail :below_size(@size()) }
+  @step_down(capacity)
 }
 
 // Changes the capacity as `set_capacity` does, but also accepts a number below `size()`. The
@@ -430,7 +429,7 @@ pub fn Pool.step_down(edit self, capacity: Int) fails CapacityRefused {
   claim identical(self, Pool { ..old self, settings: @settings, target: @target })
 
   @target = @allowed_capacity(capacity)
-  @settings.capacity = max(@target, @members.size())
+  @settings.update_capacity(@target, @members.size())
 }
 
 // Starts shutting down, and returns the requests that were waiting, in arrival order, so that they
@@ -632,11 +631,11 @@ fn Pool.shelve(
 
 // Frees the place of a member that had been open. If it was the last, earlier failures are
 // forgotten, since the pool's own members may have been what left no room for another.
-fn Pool.note_closed(edit self, ticket: Ticket) {
+fn Pool.note_member_gone(edit self, ticket: Ticket) {
   proved require @members.status_of(ticket) is not none
 
   @free_place(ticket)
-  if @members.size() == @members.opening { @retry.forget_failures() }
+  if not @members.has_open_member() { @retry.forget_failures() }
 }
 
 // Forgets a member that's gone. If the pool is stepping down, its place goes with it.
@@ -644,5 +643,12 @@ fn Pool.free_place(edit self, ticket: Ticket) {
   proved require @members.status_of(ticket) is not none
 
   @members.remove(ticket.member_id)
-  @settings.capacity = max(@target, @members.size())
+  @settings.update_capacity(@target, @members.size())
+}
+
+// Works out the capacity that callers read, after the target has changed or the size has fallen.
+// The pool's own decisions go by the target. This isn't a method of Pool, since those can't be
+// called while the capacity is out of date.
+fn Settings.update_capacity(edit self, target: Capacity, size: Size) {
+  @capacity = max(target, size)
 }

@@ -77,6 +77,9 @@ pub fn Roster.size(self) -> Size { @records.size }
 // Counts the members that are idle, lent or being checked.
 pub fn Roster.in_service(self) -> Int { @size() - @opening - @closing }
 
+// Whether any member is in service or being closed. One that's being opened isn't open yet.
+pub fn Roster.has_open_member(self) -> Bool { @in_service() + @closing > 0 }
+
 pub fn Roster.count(self, status: Status) -> Int {
   claim if status is :opening { result == @opening }
   claim if status is :closing { result == @closing }

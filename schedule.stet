@@ -108,8 +108,7 @@ fn Pool.next_renewal(self) -> (MonotonicTime, Job)? {
 
   if @settings.renewal_lead == 0s or @members.opening > 0 { return none }
   (id, oldest) = try @members.oldest()
-  is_full = @members.size() >= @settings.capacity
-  if is_full or (@members.in_service() > @settings.minimum and not @retry.is_failing()) {
+  if @is_full() or (@members.in_service() > @settings.minimum and not @retry.is_failing()) {
     if @members.closing > 0 { return none }
     (oldest.aging_at, :retire(id))
   } else {
@@ -133,7 +132,7 @@ fn Pool.next_spare(self) -> (MonotonicTime, Int)? {
 // waiters or the minimum. A check isn't counted on to supply a waiter, since checking a dead
 // connection can take a long time.
 fn Pool.next_open_at(self) -> MonotonicTime? {
-  if @is_closed or @members.size() >= @settings.capacity { return none }
+  if @is_closed or @is_full() { return none }
   is_short = @members.in_service() + @members.opening < @settings.minimum
   if not is_short and @waiters.size() <= @members.opening { return none }
   time = max(@clock, try @retry.next_open_at(@members.opening))
@@ -142,6 +141,9 @@ fn Pool.next_open_at(self) -> MonotonicTime? {
   // only lead to another.
   if time < end_of_time { time } else { none }
 }
+
+// Whether there's no room for another member, which is always so during a step down.
+fn Pool.is_full(self) -> Bool { @members.size() >= @target }
 
 fn Pool.retire(edit self, id: Int) -> Action<T> {
   proved require @members.get(id)?.status == :idle
