@@ -17,8 +17,7 @@ part schedule, terms
 import ./line { Line, Waiter }
 import ./retry { Retry }
 import ./roster { Roster }
-
-const already_expired = MonotonicTime.distant_past()
+import ./times { Times }
 
 pub type Status = roster.Status  // This is opening, idle, checking, lent or closing.
 pub type Ticket = roster.Ticket
@@ -160,14 +159,14 @@ pub unique type Pool<T: Owned> {
     every id: Int {
       if (old self).members.get(id) is some(before) and @members.get(id) is some(after) {
         before.status is :opening
-          or (after.status is not :opening and after.expires_at <= before.expires_at)
+          or (after.status is not :opening and after.times.expires_at <= before.times.expires_at)
       }
     }
   }
 
   // Members expire in the order that they start aging, so one index serves for both.
   claim every id: Int {
-    if @members.get(id) is some(record) { @is_lifespan(record.aging_at, record.expires_at) }
+    if @members.get(id) is some(record) { @has_valid_lifespan(record.times) }
   }
 
   // A member is only set aside if it can't be lent to anyone who is waiting, or who comes later.
@@ -306,11 +305,14 @@ pub fn Pool.opened(edit self, ticket: Ticket, take member: T, now: MonotonicTime
   if @members.status_of(ticket) is not some(:opening) { fail :member(member) }
   @clock = max(@clock, now)
   @retry.forget_failures()
-
-  // This doesn't count back from the expiry, which stops at the end of time. A new member could
-  // then be aging at once, and so would each of its replacements.
-  aging_at = @clock + (@settings.max_age - @settings.renewal_lead)
-  @shelve(ticket, member, aging_at, expires_at: @clock + @settings.max_age, used_at: @clock)
+  @members.take_in(ticket.member_id, member, Times {
+    // This doesn't count back from the expiry, which stops at the end of time. A new member could
+    // then be aging at once, and so would each of its replacements.
+    aging_at: @clock + (@settings.max_age - @settings.renewal_lead),
+    expires_at: @clock + @settings.max_age,
+    check_at: @clock + @settings.check_after,
+    used_at: @clock,
+  })
 }
 
 // Reports that an `:open` failed, and left nothing to close. The waiters keep their places, and
@@ -350,8 +352,11 @@ pub fn Pool.give_back(edit self, take loan: Loan<T>, now: MonotonicTime) fails R
 
   record = @members.record_of_loan(loan.ticket) else fail :loan(loan)
   @clock = max(@clock, now)
-  used_at = if record.status is :lent { @clock } else { record.used_at }
-  @shelve(loan.ticket, take loan.member, record.aging_at, record.expires_at, used_at)
+  @members.take_in(loan.ticket.member_id, take loan.member, Times {
+    ..record.times,
+    check_at: @clock + @settings.check_after,
+    used_at: if record.status is :lent { @clock } else { record.times.used_at },
+  })
 }
 
 // Returns a member that's broken, from a `:lend` or a `:check`. It's retired, and never lent again.
@@ -367,7 +372,7 @@ pub fn Pool.discard(edit self, take loan: Loan<T>) fails Refused<T> {
   }
 
   record = @members.record_of_loan(loan.ticket) else fail :loan(loan)
-  @shelve(loan.ticket, take loan.member, already_expired, already_expired, record.used_at)
+  @members.take_in(loan.ticket.member_id, take loan.member, record.times.as_discarded())
 }
 
 // Reports that a loan's member is closed and won't come back, as when its borrower crashed and
@@ -610,23 +615,6 @@ fn Pool.allowed_capacity(self, capacity: Int) -> Capacity fails CapacityRefused 
   if capacity < 1 { fail :below_one }
   if capacity < @settings.minimum { fail :below_minimum(@settings.minimum) }
   capacity
-}
-
-// Makes a member idle, and schedules its check.
-fn Pool.shelve(
-  edit self,
-  ticket: Ticket,
-  take member: T,
-  aging_at: MonotonicTime,
-  expires_at: MonotonicTime,
-  used_at: MonotonicTime,
-) {
-  proved require @members.status_of(ticket) is some(:opening | :checking | :lent)
-  proved require @is_lifespan(aging_at, expires_at)
-  claim @has_settled(ticket, old self)
-
-  check_at = @clock + @settings.check_after
-  @members.take_in(ticket.member_id, member, aging_at, expires_at, check_at, used_at)
 }
 
 // Frees the place of a member that had been open. If it was the last, earlier failures are

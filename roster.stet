@@ -1,6 +1,7 @@
 // The members of a pool: what each is doing, and the values of those that are idle.
 
 import sorted { SortedMap }
+import ./times { Times }
 
 // Stands for one loan or job. It's good for one report, and is refused after that.
 pub type Ticket {
@@ -21,10 +22,7 @@ pub type Status = opening | idle | checking | lent | closing
 pub data Record {
   status: Status,
   turn: Int = 0,  // This goes up whenever the member comes in, which voids its ticket.
-  aging_at: MonotonicTime = MonotonicTime.distant_future(),  // From then on it's up for renewal.
-  expires_at: MonotonicTime = MonotonicTime.distant_future(),
-  check_at: MonotonicTime = MonotonicTime.distant_future(),
-  used_at: MonotonicTime = MonotonicTime.distant_past(),
+  times: Times = Times {},
 }
 
 // The keys are one of an idle member's times and its id, so ties go by the order of the opens.
@@ -54,19 +52,27 @@ pub type Roster<T: Owned> {
   claim @on_offer.is_valid() and @set_aside.is_valid()
   claim every id, record in @records {
     if record.status is :idle {
-      @by_age.has((record.aging_at, id))
-        and @by_check.has((record.check_at, id))
-        and @on_offer.has((record.used_at, id)) != @set_aside.has((record.used_at, id))
+      @by_age.has((record.times.aging_at, id))
+        and @by_check.has((record.times.check_at, id))
+        and @on_offer.has((record.times.used_at, id)) != @set_aside.has((record.times.used_at, id))
     }
   }
-  claim every entry in @by_age.entries() { idle(@records, entry.key.1)?.aging_at == entry.key.0 }
-  claim every entry in @by_check.entries() { idle(@records, entry.key.1)?.check_at == entry.key.0 }
-  claim every entry in @on_offer.entries() { idle(@records, entry.key.1)?.used_at == entry.key.0 }
-  claim every entry in @set_aside.entries() { idle(@records, entry.key.1)?.used_at == entry.key.0 }
+  claim every entry in @by_age.entries() {
+    idle_times(@records, entry.key.1)?.aging_at == entry.key.0
+  }
+  claim every entry in @by_check.entries() {
+    idle_times(@records, entry.key.1)?.check_at == entry.key.0
+  }
+  claim every entry in @on_offer.entries() {
+    idle_times(@records, entry.key.1)?.used_at == entry.key.0
+  }
+  claim every entry in @set_aside.entries() {
+    idle_times(@records, entry.key.1)?.used_at == entry.key.0
+  }
 
-spec fn idle(records: Map<Int, Record>, id: Int) -> Record? {
+spec fn idle_times(records: Map<Int, Record>, id: Int) -> Times? {
   record = try records.get(id)
-  if record.status is :idle { record } else { none }
+  if record.status is :idle { record.times } else { none }
 }
 
 pub fn Roster.new(pool_id: Int) -> Roster<T> { Roster { pool_id } }
@@ -106,7 +112,7 @@ pub fn Roster.record_of_loan(self, ticket: Ticket) -> Record? {
 // Returns the value that's kept for a member, if it's idle.
 pub spec fn Roster.value_of(self, id: Int) -> T? {
   record = try @records.get(id)
-  try @by_age.get((record.aging_at, id))
+  try @by_age.get((record.times.aging_at, id))
 }
 
 // Whether a ticket's member has come in or gone since the ticket was issued.
@@ -134,22 +140,22 @@ pub spec fn Roster.has_same_members(self, before: Roster<T>) -> Bool {
 
 // Whether a member is idle, and has been found unfit to lend since it came in.
 pub spec fn Roster.is_set_aside(self, id: Int) -> Bool {
-  @get(id) is some(record) and @set_aside.has((record.used_at, id))
+  @get(id) is some(record) and @set_aside.has((record.times.used_at, id))
 }
 
 // Whether a member is idle, and is fit for a request that arrived at `asked_at`.
 pub spec fn Roster.can_lend(self, id: Int, asked_at: MonotonicTime, now: MonotonicTime) -> Bool {
   @get(id) is some(record)
     and record.status is :idle
-    and now < record.expires_at
-    and asked_at < record.check_at
+    and now < record.times.expires_at
+    and asked_at < record.times.check_at
 }
 
 // Whether one member was last used no later than another. Ties go by the order of their opens.
 pub spec fn Roster.is_used_no_later(self, id: Int, other: Int) -> Bool {
   @get(id) is some(a)
     and @get(other) is some(b)
-    and (a.used_at < b.used_at or (a.used_at == b.used_at and id <= other))
+    and (a.times.used_at < b.times.used_at or (a.times.used_at == b.times.used_at and id <= other))
 }
 
 // Returns the oldest idle member, with its id.
@@ -157,7 +163,7 @@ pub fn Roster.oldest(self) -> (Int, Record)? {
   claim if result is some((id, record)) { @get(id) == record and record.status is :idle }
   claim every other: Int {
     if @get(other) is some(record) and record.status is :idle {
-      result is some((_, oldest)) and oldest.aging_at <= record.aging_at
+      result is some((_, oldest)) and oldest.times.aging_at <= record.times.aging_at
     }
   }
 
@@ -168,12 +174,12 @@ pub fn Roster.oldest(self) -> (Int, Record)? {
 // Returns the earliest time that an idle member is due for a check, with its id.
 pub fn Roster.earliest_check(self) -> (MonotonicTime, Int)? {
   claim if result is some((time, id)) {
-    @get(id) is some(record) and record.status is :idle and record.check_at == time
+    @get(id) is some(record) and record.status is :idle and record.times.check_at == time
   }
 
   claim every other: Int {
     if @get(other) is some(record) and record.status is :idle {
-      result is some((time, _)) and time <= record.check_at
+      result is some((time, _)) and time <= record.times.check_at
     }
   }
 
@@ -183,7 +189,7 @@ pub fn Roster.earliest_check(self) -> (MonotonicTime, Int)? {
 // Returns the last use of the idle member that has gone unused for longest, with its id.
 pub fn Roster.longest_unused(self) -> (MonotonicTime, Int)? {
   claim if result is some((time, id)) {
-    @get(id) is some(record) and record.status is :idle and record.used_at == time
+    @get(id) is some(record) and record.status is :idle and record.times.used_at == time
   }
 
   claim every other: Int {
@@ -199,7 +205,7 @@ pub fn Roster.longest_unused(self) -> (MonotonicTime, Int)? {
 // arrival and not by the clock. Otherwise a short interval could run out between each check and the
 // next chance to lend, and the member would never be lent.
 fn Record.is_fit(self, asked_at: MonotonicTime, now: MonotonicTime) -> Bool {
-  now < @expires_at and asked_at < @check_at
+  now < @times.expires_at and asked_at < @times.check_at
 }
 
 // Returns the id of the most recently used idle member that's fit to lend. Those that it passes
@@ -252,25 +258,17 @@ pub fn Roster.start_opening(edit self) -> Ticket {
 }
 
 // Takes in a member that has been opened, checked or lent, and makes it idle.
-pub fn Roster.take_in(
-  edit self,
-  id: Int,
-  take member: T,
-  aging_at: MonotonicTime,
-  expires_at: MonotonicTime,
-  check_at: MonotonicTime,
-  used_at: MonotonicTime,
-) {
+pub fn Roster.take_in(edit self, id: Int, take member: T, times: Times) {
   proved require @get(id) is some(current) and current.status is :opening | :checking | :lent
   claim @differs_only_in(id, old self)
 
   edit record = @records[id]
   if record.status is :opening { @opening -= 1 }
   turn = record.turn.checked_add(1) else panic("no member is lent 2^63 times")
-  record = Record { status: :idle, turn, aging_at, expires_at, check_at, used_at }
-  _ = @by_age.put((aging_at, id), member)
-  _ = @by_check.put((check_at, id), ())
-  _ = @on_offer.put((used_at, id), ())
+  record = Record { status: :idle, turn, times }
+  _ = @by_age.put((times.aging_at, id), member)
+  _ = @by_check.put((times.check_at, id), ())
+  _ = @on_offer.put((times.used_at, id), ())
 }
 
 // Hands an idle member out, for the purpose that `status` names.
@@ -286,9 +284,10 @@ pub fn Roster.hand_out(edit self, id: Int, status: Status) -> Loan<T> {
   }
 
   edit record = @records[id]
-  member = @by_age.remove((record.aging_at, id)) else panic("an idle member's value is kept")
-  _ = @by_check.remove((record.check_at, id))
-  if @on_offer.remove((record.used_at, id)) is none { _ = @set_aside.remove((record.used_at, id)) }
+  times = record.times
+  member = @by_age.remove((times.aging_at, id)) else panic("an idle member's value is kept")
+  _ = @by_check.remove((times.check_at, id))
+  if @on_offer.remove((times.used_at, id)) is none { _ = @set_aside.remove((times.used_at, id)) }
   record.status = status
   if status is :closing { @closing += 1 }
   Loan { ticket: Ticket { pool_id: @pool_id, member_id: id, turn: record.turn }, member }

@@ -49,7 +49,7 @@ fn Pool.next_surplus(self) -> Int? {
 
   if @members.in_service() <= @target { return none }
   (id, oldest) = try @members.oldest()
-  if oldest.expires_at <= @clock { id } else { @members.longest_unused()?.1 }
+  if oldest.times.expires_at <= @clock { id } else { @members.longest_unused()?.1 }
 }
 
 // Returns the first job that's due, once the waiters have had what can be lent.
@@ -67,13 +67,13 @@ fn Pool.due_job(self) -> Job? {
     every id: Int { not @needs_check(id, @clock) }
   }
 
-  if @members.oldest() is some((id, record)) and (@is_closed or record.expires_at <= @clock) {
+  if @members.oldest() is some((id, record)) and (@is_closed or record.times.expires_at <= @clock) {
     return :retire(id)
   }
 
   prove every id: Int {
     if @members.get(id) is some(record) and record.status is :idle {
-      not @is_closed and @clock < record.expires_at
+      not @is_closed and @clock < record.times.expires_at
     }
   }
 
@@ -94,7 +94,7 @@ fn Pool.next_upkeep_at(self) -> MonotonicTime? {
 
   // If a member can't go to a waiter, then it's overdue or the waiter is late.
   if @is_closed or @waiters.front() is not none { return @clock }
-  due = earlier(oldest.expires_at, @members.earliest_check()?.0)
+  due = earlier(oldest.times.expires_at, @members.earliest_check()?.0)
   earlier(due, earlier(@next_renewal()?.0, @next_spare()?.0))
 }
 
@@ -110,9 +110,9 @@ fn Pool.next_renewal(self) -> (MonotonicTime, Job)? {
   (id, oldest) = try @members.oldest()
   if @is_full() or (@members.in_service() > @settings.minimum and not @retry.is_failing()) {
     if @members.closing > 0 { return none }
-    (oldest.aging_at, :retire(id))
+    (oldest.times.aging_at, :retire(id))
   } else {
-    (max(oldest.aging_at, @retry.paused_until), :open)
+    (max(oldest.times.aging_at, @retry.paused_until), :open)
   }
 }
 

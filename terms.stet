@@ -66,11 +66,10 @@ internal spec fn Pool.is_too_old(self, ticket: Ticket, now: MonotonicTime) -> Bo
   @expiry(ticket) is some(time) and time <= now
 }
 
-// Whether these are the times of a member that starts aging the renewal lead before it expires, or
-// of one that has been discarded, and so is older than any other.
-spec fn Pool.is_lifespan(self, aging_at: MonotonicTime, expires_at: MonotonicTime) -> Bool {
-  lead = if aging_at == already_expired { 0s } else { @settings.renewal_lead }
-  expires_at == aging_at + lead
+// Whether a member starts aging the renewal lead before it expires, or has been discarded.
+spec fn Pool.has_valid_lifespan(self, times: Times) -> Bool {
+  is_discarded = times.aging_at == MonotonicTime.distant_past()
+  times.expires_at == times.aging_at + if is_discarded { 0s } else { @settings.renewal_lead }
 }
 
 // Whether a member is idle, and there's a reason to retire it.
@@ -78,14 +77,14 @@ spec fn Pool.may_retire(self, id: Int, now: MonotonicTime) -> Bool {
   @members.get(id) is some(record)
     and record.status is :idle
     and (@is_closed
-      or record.expires_at <= now
+      or record.times.expires_at <= now
       or @has_surplus()
       or (@awaits_renewal(id, now) and @renews_by_retiring() and @count(:closing) == 0)
       or @is_spare(id, now))
 }
 
 spec fn Pool.needs_check(self, id: Int, now: MonotonicTime) -> Bool {
-  @members.get(id) is some(record) and record.status is :idle and record.check_at <= now
+  @members.get(id) is some(record) and record.status is :idle and record.times.check_at <= now
 }
 
 // Whether an idle member has gone unused for the idle limit, and the minimum can do without it.
@@ -94,7 +93,7 @@ spec fn Pool.is_spare(self, id: Int, now: MonotonicTime) -> Bool {
     and @settings.idle_limit < forever
     and @members.get(id) is some(record)
     and record.status is :idle
-    and record.used_at + @settings.idle_limit <= now
+    and record.times.used_at + @settings.idle_limit <= now
 }
 
 // Whether a member is aging, and none is being opened.
@@ -103,7 +102,7 @@ spec fn Pool.awaits_renewal(self, id: Int, now: MonotonicTime) -> Bool {
     and @count(:opening) == 0
     and @members.get(id) is some(record)
     and record.status is :idle
-    and record.aging_at <= now
+    and record.times.aging_at <= now
 }
 
 // Whether an aging member is retired without waiting for another to open.
@@ -126,22 +125,22 @@ internal spec fn Pool.waiter(self, request: Request) -> Waiter? {
 
 // When a ticket's member reaches its maximum age, or reached it.
 spec fn Pool.expiry(self, ticket: Ticket) -> MonotonicTime? {
-  @members.get(ticket.member_id)?.expires_at
+  @members.get(ticket.member_id)?.times.expires_at
 }
 
 // When a ticket's member comes within the renewal lead of its maximum age.
 spec fn Pool.aging_time(self, ticket: Ticket) -> MonotonicTime? {
-  @members.get(ticket.member_id)?.aging_at
+  @members.get(ticket.member_id)?.times.aging_at
 }
 
 // When a ticket's member is due for a check, if it's left idle.
 spec fn Pool.check_time(self, ticket: Ticket) -> MonotonicTime? {
-  @members.get(ticket.member_id)?.check_at
+  @members.get(ticket.member_id)?.times.check_at
 }
 
 // When a ticket's member was opened, or last came back from a borrower.
 spec fn Pool.last_use(self, ticket: Ticket) -> MonotonicTime? {
-  @members.get(ticket.member_id)?.used_at
+  @members.get(ticket.member_id)?.times.used_at
 }
 
 // Whether no waiter is late, and no idle member is too old, due for a check or wanted by a waiter.
@@ -151,8 +150,8 @@ spec fn Pool.has_nothing_overdue(self) -> Bool {
   })
     and every id: Int {
       if @members.get(id) is some(record) and record.status is :idle {
-        @clock < record.expires_at
-          and @clock < record.check_at
+        @clock < record.times.expires_at
+          and @clock < record.times.check_at
           and not @is_closed
           and every number: Int { @waiters.get(number) is none }
       }
