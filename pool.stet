@@ -5,7 +5,8 @@
 //
 // This file has all the public calls, with what's claimed of each. schedule.stet chooses the next
 // action, and terms.stet defines the terms that the claims use. To read the calls without their
-// claims, run `stet doc pool.stet`.
+// claims, run `stet doc pool.stet`. To find the claims for a rule in NOTES.md, search this file and
+// proved.stet for its number, as in "Rule 4:".
 
 pub module
 
@@ -123,7 +124,7 @@ pub unique type Pool<T: Owned> {
   claim 0 <= @settings.minimum <= @target
   claim 0s <= @settings.renewal_lead < @settings.max_age
 
-  // Capacity is never exceeded, and a member is counted until it's reported to be gone.
+  // Rule 1: capacity is never exceeded, and a member is counted until it's reported to be gone.
   claim @size() <= @settings.capacity
   claim every pub method except [open_failed, lost, retired] {
     every id: Int {
@@ -184,7 +185,8 @@ pub unique type Pool<T: Owned> {
     }
   }
 
-  // Only a failed open holds opening back, and never for more than the longest pause.
+  // Rule 12: no other call forgets a failure. Only a failed open holds opening back, and never for
+  // more than the longest pause.
   claim every pub method except [opened, open_failed, next] {
     @retry == old @retry or @has_emptied(old self)
   }
@@ -192,7 +194,7 @@ pub unique type Pool<T: Owned> {
   claim @retry.longest_pause == @settings.longest_retry_pause
   claim @retry.paused_until <= @clock + @settings.longest_retry_pause
 
-  // The pool's own members may be why opens failed, so no failure outlasts the last of them.
+  // Rule 12: the pool's own members may be why opens failed, so no failure outlasts the last one.
   claim every pub method {
     if @has_emptied(old self) { not @are_opens_failing() }
   }
@@ -211,7 +213,7 @@ pub unique type Pool<T: Owned> {
     }
   }
 
-  // Only this pool's tickets are good, and one that has been used never becomes good again.
+  // Rule 3: only this pool's tickets are good, and one that has been used never becomes good again.
   claim @members.pool_id == @id
   claim every pub method {
     every ticket: Ticket {
@@ -259,7 +261,7 @@ pub fn Pool.request(edit self, timeout: Duration, now: MonotonicTime) -> Request
   // No request is given out twice.
   claim if succeeds { not (old self).has_issued(result) and @has_issued(result) }
 
-  // A new request goes behind everyone who is waiting.
+  // Rule 4: a new request goes behind everyone who is waiting.
   claim if succeeds {
     @waiter(result) == Waiter { arrived_at: @clock, deadline: @clock + timeout }
       and @waiters.differs_only_in(result.number, old @waiters)
@@ -299,8 +301,10 @@ pub fn Pool.opened(edit self, ticket: Ticket, take member: T, now: MonotonicTime
       and @check_time(ticket) == @clock + @settings.check_after
       and @aging_time(ticket) == @clock + (@settings.max_age - @settings.renewal_lead)
       and @last_use(ticket) == @clock
-      and not @are_opens_failing()
   }
+
+  // Rule 12: an open that succeeds forgets the failures.
+  claim if succeeds { not @are_opens_failing() }
 
   if @members.status_of(ticket) is not some(:opening) { fail :member(member) }
   @clock = max(@clock, now)
@@ -335,6 +339,7 @@ pub fn Pool.open_failed(edit self, ticket: Ticket, now: MonotonicTime) fails Ref
 pub fn Pool.give_back(edit self, take loan: Loan<T>, now: MonotonicTime) fails Refused<T> {
   spec ticket = old loan.ticket
 
+  // Rule 3: a repeated or unknown return is refused, and changes nothing.
   claim fails == not (old self).is_on_loan(ticket)
   claim if fails { fails :loan(returned) and identical(returned, old loan) }
   claim if fails { identical(self, old self) } else { @has_settled(ticket, old self) }
@@ -363,6 +368,7 @@ pub fn Pool.give_back(edit self, take loan: Loan<T>, now: MonotonicTime) fails R
 pub fn Pool.discard(edit self, take loan: Loan<T>) fails Refused<T> {
   spec ticket = old loan.ticket
 
+  // Rule 3: a repeated or unknown return is refused, and changes nothing.
   claim fails == not (old self).is_on_loan(ticket)
   claim if fails { fails :loan(returned) and identical(returned, old loan) }
   claim if fails { identical(self, old self) } else { @has_settled(ticket, old self) }
@@ -378,6 +384,7 @@ pub fn Pool.discard(edit self, take loan: Loan<T>) fails Refused<T> {
 // Reports that a loan's member is closed and won't come back, as when its borrower crashed and
 // dropped it. Its place is free at once.
 pub fn Pool.lost(edit self, ticket: Ticket) fails Refused<T> {
+  // Rule 3: a repeated or unknown return is refused, and changes nothing.
   claim fails == not (old self).is_on_loan(ticket)
   claim if fails { fails :ticket(returned) and returned == ticket }
   claim if fails { identical(self, old self) } else { @has_settled(ticket, old self) }
@@ -402,6 +409,7 @@ pub fn Pool.retired(edit self, ticket: Ticket) fails Refused<T> {
 // A pool never has more members than its capacity, so this can't take it below `size()`. For that,
 // use `step_down`.
 pub fn Pool.set_capacity(edit self, capacity: Int) fails CapacityRefused {
+  // Rule 10: a change that's refused changes nothing.
   claim fails == (@is_closed or capacity < max(1, max(@settings.minimum, @size())))
   claim if fails { identical(self, old self) } else { @capacity() == capacity }
 
@@ -410,7 +418,7 @@ pub fn Pool.set_capacity(edit self, capacity: Int) fails CapacityRefused {
   claim identical(self, Pool { ..old self, settings: @settings, target: @target })
   claim @settings == Settings { ..old @settings, capacity: @capacity() }
 
-  // No waiter loses its place or its deadline, and every ticket is as good as it was.
+  // Rule 9: no waiter loses its place or its deadline, and every ticket is as good as it was.
   claim every request: Request { @waiter(request) == (old self).waiter(request) }
   claim every ticket: Ticket {
     @members.status_of(ticket) == (old self).members.status_of(ticket)
@@ -427,10 +435,11 @@ pub fn Pool.set_capacity(edit self, capacity: Int) fails CapacityRefused {
 // capacity is then the size, and falls with it as idle members are retired, until it reaches that
 // number or another change is accepted. Call `next` afterward.
 pub fn Pool.step_down(edit self, capacity: Int) fails CapacityRefused {
+  // Rule 10: a change that's refused changes nothing.
   claim fails == (@is_closed or capacity < max(1, @settings.minimum))
   claim if fails { identical(self, old self) } else { @target == capacity }
 
-  // Nothing else changes, so no waiter loses its place, and no loan or job is called off.
+  // Rule 9: nothing else changes, so no waiter loses its place, and no loan or job is called off.
   claim identical(self, Pool { ..old self, settings: @settings, target: @target })
 
   @target = @allowed_capacity(capacity)
@@ -457,11 +466,12 @@ pub fn Pool.close(edit self) -> List<Request> {
 // Returns the next thing to do, or none if there's nothing until `wake_time` or another report.
 // It's decided for `now`, so act on it straight away.
 pub fn Pool.next(edit self, now: MonotonicTime) -> Action<T>? {
+  // ---- The books ----
   claim @clock == max(old @clock, now)
   claim @size() == (old self).size() + Int(result is some(:open(_)))
   claim @waiting() == (old self).waiting() - Int(result is some(:lend(_, _) | :time_out(_)))
 
-  // Only an idle member is handed out, and the books then say who has it.
+  // Rule 2: only an idle member is handed out, and the books then say who has it.
   claim match result {
     some(:open(ticket)) => (old self).members.get(ticket.member_id) is none
       and @members.status_of(ticket) == :opening
@@ -472,15 +482,31 @@ pub fn Pool.next(edit self, now: MonotonicTime) -> Action<T>? {
     some(:time_out(_)) | none => @members.has_same_members(old @members)
   }
 
-  // The waiter that's served is the first in line, and is in time. The member isn't too old.
+  // Rule 4: nobody leaves the line without an answer.
+  claim if result is some(:lend(request, _) | :time_out(request)) {
+    @waiter(request) is none and @waiters.differs_only_in(request.number, old @waiters)
+  } else {
+    identical(@waiters, old @waiters)
+  }
+
+  // ---- Lending ----
+  // Rule 4: the waiter that's served is the first in line, and is in time.
+  claim if result is some(:lend(request, _)) {
+    (old self).waiter(request) is some(waiter) and @clock <= waiter.deadline and every other: Int {
+      if @waiters.get(other) is not none { request.number < other }
+    }
+  }
+
+  // Rule 5: the member isn't too old.
+  claim if result is some(:lend(_, loan)) {
+    (old self).expiry(loan.ticket) is some(time) and @clock < time
+  }
+
+  // It isn't lent unchecked to a request that was made since its check fell due.
   claim if result is some(:lend(request, loan)) {
     (old self).waiter(request) is some(waiter)
-      and @clock <= waiter.deadline
-      and (old self).expiry(loan.ticket) is some(time)
-      and @clock < time
-      and every other: Int {
-        if @waiters.get(other) is not none { request.number < other }
-      }
+      and (old self).check_time(loan.ticket) is some(time)
+      and waiter.arrived_at < time
   }
 
   // Of the members that could be lent, it's the most recently used.
@@ -492,15 +518,7 @@ pub fn Pool.next(edit self, now: MonotonicTime) -> Action<T>? {
     }
   }
 
-  // A pool that's stepping down opens nothing. While too many members are in service, it does
-  // nothing else until it has retired those that are idle.
-  claim if (old self).size() > @target { result is not some(:open(_)) }
-  claim if (old self).has_surplus() and not (old self).has_no_idle_member() {
-    result is some(:retire(_, _))
-  }
-
-  // Otherwise waiters come first, so nothing is retired, checked or opened while one could be
-  // served.
+  // Nothing is retired, checked or opened while a waiter could be served, except to step down.
   claim if result is some(:retire(_, _) | :check(_) | :open(_)) and not (old self).has_surplus() {
     every id: Int, number: Int {
       if (old self).waiters.get(number) is some(waiter) {
@@ -509,22 +527,42 @@ pub fn Pool.next(edit self, now: MonotonicTime) -> Action<T>? {
     }
   }
 
-  // Nobody times out early, and nobody leaves the line without an answer.
+  // ---- Timing out ----
+  // Nobody times out early.
   claim if result is some(:time_out(request)) {
     (old self).waiter(request) is some(waiter) and waiter.deadline <= @clock
   }
 
-  claim if result is some(:lend(request, _) | :time_out(request)) {
-    @waiter(request) is none and @waiters.differs_only_in(request.number, old @waiters)
-  } else {
-    identical(@waiters, old @waiters)
+  // At its very deadline, a waiter only times out if there's nothing to lend or to open.
+  claim if result is some(:time_out(request)) and (old self).waiter(request)?.deadline == @clock {
+    @has_no_idle_member() and not (old self).owes_open(@clock)
   }
 
-  // A member is only retired for a reason.
+  // ---- Opening ----
+  // A member is opened only when one is owed.
+  claim if result is some(:open(_)) {
+    (old self).owes_open(@clock) or (old self).owes_replacement(@clock)
+  }
+
+  // Rule 12: an open that's ordered long after the last pause starts afresh. Nothing else that
+  // `next` does forgets a failure, and nor does time passing.
+  claim if result is some(:open(_))
+      and old @retry.paused_until + @settings.longest_retry_pause <= @clock {
+    not @are_opens_failing()
+  } else {
+    @retry == old @retry
+  }
+
+  // ---- Checking and retiring ----
+  // A member is only checked when that's due, and only retired for a reason.
+  claim if result is some(:check(loan)) {
+    (old self).check_time(loan.ticket) is some(time) and time <= @clock
+  }
+
   claim if result is some(:retire(ticket, _)) { (old self).may_retire(ticket.member_id, @clock) }
 
-  // Retiring a member early never leaves fewer than the minimum in service, except one fewer to
-  // renew a full pool.
+  // Rule 7: retiring a member early never leaves fewer than the minimum in service, except one
+  // fewer to renew a full pool.
   claim if result is some(:retire(ticket, _))
       and not @is_closed
       and not (old self).is_too_old(ticket, @clock) {
@@ -535,37 +573,21 @@ pub fn Pool.next(edit self, now: MonotonicTime) -> Action<T>? {
         and (old self).awaits_renewal(ticket.member_id, @clock))
   }
 
-  // A member is only checked when that's due, and isn't lent unchecked to a request made since.
-  claim if result is some(:check(loan)) {
-    (old self).check_time(loan.ticket) is some(time) and time <= @clock
+  // ---- Stepping down and closing ----
+  // Rule 11: a pool that's stepping down opens nothing. While too many members are in service, it
+  // does nothing else until it has retired those that are idle.
+  claim if (old self).size() > @target { result is not some(:open(_)) }
+  claim if (old self).has_surplus() and not (old self).has_no_idle_member() {
+    result is some(:retire(_, _))
   }
 
-  claim if result is some(:lend(request, loan)) {
-    (old self).waiter(request) is some(waiter)
-      and (old self).check_time(loan.ticket) is some(time)
-      and waiter.arrived_at < time
-  }
+  // A closed pool does nothing but retire its members.
+  claim if @is_closed { result is none | some(:retire(_, _)) }
 
-  // A member is opened only when one is owed, and the pool never rests while one is.
-  claim if result is some(:open(_)) {
-    (old self).owes_open(@clock) or (old self).owes_replacement(@clock)
-  }
-
+  // ---- Resting and waking ----
+  // The pool never rests while anything is overdue, or an open is owed.
+  claim if result is none { @has_nothing_overdue() }
   claim if result is none { not @owes_open(@clock) and not @owes_replacement(@clock) }
-
-  // An open that's ordered long after the last pause starts afresh. Nothing else that `next` does
-  // forgets a failure, and nor does time passing.
-  claim if result is some(:open(_))
-      and old @retry.paused_until + @settings.longest_retry_pause <= @clock {
-    not @are_opens_failing()
-  } else {
-    @retry == old @retry
-  }
-
-  // At its very deadline, a waiter only times out if there's nothing to lend or to open.
-  claim if result is some(:time_out(request)) and (old self).waiter(request)?.deadline == @clock {
-    @has_no_idle_member() and not (old self).owes_open(@clock)
-  }
 
   // Nobody is left beside an empty place with nothing on its way, except in a pause after a
   // failure.
@@ -575,28 +597,24 @@ pub fn Pool.next(edit self, now: MonotonicTime) -> Action<T>? {
     }
   }
 
-  // The pool never rests short of its minimum, counting opens under way, while it may open.
+  // Rule 8: it never rests short of its minimum, counting opens under way, while it may open.
   claim if result is none and @may_open(@clock) {
     @serving() + @count(:opening) >= @settings.minimum
   }
 
-  // A closed pool does nothing but retire its members.
-  claim if @is_closed { result is none | some(:retire(_, _)) }
+  // It doesn't rest, or check a member, while one could be retired.
+  claim if result is none | some(:check(_)) {
+    every id: Int { not (old self).may_retire(id, @clock) }
+  }
 
-  // There's something to do exactly when `wake_time` said there would be. The one exception is an
-  // open for the minimum that was owed then, and that the caller has put off until the end of time.
+  // Rule 6: there's something to do exactly when `wake_time` said there would be. The one exception
+  // is an open for the minimum that was owed then, and that was put off until the end of time.
   claim if result is not none { (old self).wake_time() is some(time) and time <= @clock }
   claim if result is none and (old self).wake_time() is some(time) and time <= @clock {
     @clock == MonotonicTime.distant_future() and @waiting() == 0 and (old self).owes_open(time)
   }
 
   claim if result is none and @wake_time() is some(time) { @clock < time }
-  claim if result is none { @has_nothing_overdue() }
-
-  // No member is checked, and the pool doesn't rest, while one could be retired.
-  claim if result is none | some(:check(_)) {
-    every id: Int { not (old self).may_retire(id, @clock) }
-  }
 
   @clock = max(@clock, now)
   @start_next_action()

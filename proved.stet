@@ -20,7 +20,7 @@ pub type Kind =
   | close
   | next
 
-// Once a loan has been given back, giving it back again is refused, whatever happens in between.
+// Rule 3: once a loan has been given back, that's refused a second time, whatever comes between.
 pub fn is_repeat_refused(
   edit books: Pool<Int>,
   loan: Loan<Int>,
@@ -41,8 +41,8 @@ pub fn is_repeat_refused(
   false
 }
 
-// Until a borrower's loan is reported, its member isn't lent, checked or retired, and the loan
-// stays good.
+// Rule 2: until a borrower's loan is reported, its member isn't lent, checked or retired, and the
+// loan stays good.
 pub fn is_left_with_borrower(edit books: Pool<Int>, now: MonotonicTime, calls: [Call]) -> Bool {
   claim result
 
@@ -59,7 +59,7 @@ pub fn is_left_with_borrower(edit books: Pool<Int>, now: MonotonicTime, calls: [
   true
 }
 
-// If a member comes back too old, then the next thing that happens to it is its retirement.
+// Rule 5: if a member comes back too old, then the next thing that happens to it is its retirement.
 pub fn is_retired_when_old(
   edit books: Pool<Int>,
   loan: Loan<Int>,
