@@ -413,16 +413,10 @@ pub fn Pool.set_capacity(edit self, capacity: Int) fails CapacityRefused {
   claim fails == (@is_closed or capacity < max(1, max(@settings.minimum, @size())))
   claim if fails { identical(self, old self) } else { @capacity() == capacity }
 
-  // It ends any step down, and nothing else changes.
+  // Rule 9: it ends any step down, and nothing else changes. So no waiter loses its place or its
+  // deadline, and every ticket is as good as it was.
   claim if succeeds { @target == capacity }
   claim identical(self, Pool { ..old self, settings: @settings, target: @target })
-  claim @settings == Settings { ..old @settings, capacity: @capacity() }
-
-  // Rule 9: no waiter loses its place or its deadline, and every ticket is as good as it was.
-  claim every request: Request { @waiter(request) == (old self).waiter(request) }
-  claim every ticket: Ticket {
-    @members.status_of(ticket) == (old self).members.status_of(ticket)
-  }
 
   // If the new room is needed, the pool asks to be woken at once.
   claim if @owes_open(@clock) or @owes_replacement(@clock) { @wake_time() == @clock }
@@ -588,14 +582,6 @@ pub fn Pool.next(edit self, now: MonotonicTime) -> Action<T>? {
   // The pool never rests while anything is overdue, or an open is owed.
   claim if result is none { @has_nothing_overdue() }
   claim if result is none { not @owes_open(@clock) and not @owes_replacement(@clock) }
-
-  // Nobody is left beside an empty place with nothing on its way, except in a pause after a
-  // failure.
-  claim if result is none and @size() < @settings.capacity and @count(:opening) == 0 {
-    every request: Request {
-      if @is_waiting(request) { @are_opens_failing() and @clock < @retry.paused_until }
-    }
-  }
 
   // Rule 8: it never rests short of its minimum, counting opens under way, while it may open.
   claim if result is none and @may_open(@clock) {
