@@ -1,5 +1,6 @@
 import sim
 import system { FakeLog, FakeStdout }
+import ./tests/databases { Ledger, Sessions, SlowDatabase }
 
 test "the demo serves six clients with two connections" {
   var stdout = FakeStdout.new()
@@ -222,26 +223,6 @@ fn may_panic(place: Str) {
   if sim.should_fail(place, kinds: [:task_panic]) { panic("a bug") }
 }
 
-// The sessions that are open, as the database sees them.
-shared port Sessions = Ledger { open, close, is_open, size, peak }
-
-type Ledger { sessions: Set<Int> = Set(), last: Int = 0, most: Int = 0 }
-
-fn Ledger.open(edit self) -> Int {
-  @last += 1
-  @sessions.add(@last)
-  @most = max(@most, @sessions.size)
-  @last
-}
-
-fn Ledger.close(edit self, session: Int) { @sessions.swap_remove(session) }
-
-fn Ledger.is_open(self, session: Int) -> Bool { @sessions.has(session) }
-
-fn Ledger.size(self) -> Int { @sessions.size }
-
-fn Ledger.peak(self) -> Int { @most }
-
 // Any call may panic, but never in a way that hides an open session from its caller.
 type ShakyDatabase {}
 
@@ -291,7 +272,7 @@ fn run_shaky_clients(faults: [sim.FaultKind]) {
 
 test "whatever is stopped, and whenever, every place in the pool can be used again"
     with Connections = new_desk(each(brisk, warm)),
-      Sessions = Ledger {},
+      Sessions = Ledger.new(),
       Database = ShakyDatabase {} {
   with_pool(() => {
     run_shaky_clients([:task_panic, :cut_short, :error])
@@ -301,7 +282,7 @@ test "whatever is stopped, and whenever, every place in the pool can be used aga
 
 test "whatever is stopped, the database never has more sessions than the capacity, and none is left"
     with Connections = new_desk(each(brisk, warm)),
-      Sessions = Ledger {},
+      Sessions = Ledger.new(),
       Database = ShakyDatabase {} {
   // With `:error`, a disconnect could fail, and then the database has to end the session itself.
   with_pool(() => run_shaky_clients([:task_panic, :cut_short]))
@@ -344,7 +325,7 @@ test "the minimum is opened before any client comes, even if the first connects 
 
 test "after a burst, the database is left with the minimum"
     with Connections = new_desk(Settings { capacity: 5, max_age: 1h, minimum: 2, idle_limit: 1m }),
-      Sessions = Ledger {},
+      Sessions = Ledger.new(),
       Database = ShakyDatabase {} {
   with_pool(() => {
     tasks.each_index(20, n => { expect run_client(n) })
@@ -355,26 +336,10 @@ test "after a burst, the database is left with the minimum"
   })
 }
 
-type SlowDatabase { connect_time: Duration = 500ms }
-
-SlowDatabase is Database {
-  fn connect(self) -> Database.connect {
-    _ = tasks.sleep(@connect_time)
-    :connected(Sessions.open())
-  }
-
-  fn query(self, _session: Int, _text: Str) -> Database.query { :done }
-
-  fn disconnect(self, session: Int) -> Database.disconnect {
-    Sessions.close(session)
-    :done
-  }
-}
-
 test "no client waits for a connect while connections that opened together are renewed"
     with Connections =
         new_desk(Settings { capacity: each(2, 3), max_age: 10s, minimum: 2, renewal_lead: 2s }),
-      Sessions = Ledger {},
+      Sessions = Ledger.new(),
       Database = SlowDatabase {} {
   with_pool(() => {
     _ = tasks.sleep(1s)
@@ -426,7 +391,7 @@ test "while tasks change the capacity, all are served and the database never has
   tenants: [Tenant; 8],
 )
     with Connections = new_desk(each(brisk, warm)),
-      Sessions = Ledger {},
+      Sessions = Ledger.new(),
       Database = ShakyDatabase {} {
   always(
     () => Sessions.size() <= Connections.capacity(),
@@ -446,7 +411,7 @@ test "while tasks change the capacity, all are served and the database never has
 const web = Settings { capacity: 20, max_age: 30m, minimum: 4, idle_limit: 5m, renewal_lead: 2m }
 
 test "a busy pool comes down to a share that it's given once"
-    with Connections = new_desk(web), Sessions = Ledger {}, Database = ShakyDatabase {} {
+    with Connections = new_desk(web), Sessions = Ledger.new(), Database = ShakyDatabase {} {
   with_pool(() => tasks.each_index(31, n => if n < 30 {
     for _ in 0..10 { with_connection(10s, _ => tasks.sleep(100ms) is :woke) }
   } else {
@@ -461,7 +426,7 @@ test "a busy pool comes down to a share that it's given once"
 
 test "a quiet pool whose connections never age comes down to its share"
     with Connections = new_desk(Settings { capacity: 5, max_age: forever }),
-      Sessions = Ledger {},
+      Sessions = Ledger.new(),
       Database = ShakyDatabase {} {
   with_pool(() => {
     tasks.each_index(5, _ => with_connection(1s, _ => tasks.sleep(100ms) is :woke))
@@ -478,33 +443,33 @@ type Clients = Int where 0 <= it <= 6
 test "whatever its load, the pool is within its latest share once the loans that were out are back" (
   clients: Clients,
   changes: [Change; 3],
-)
-    with Connections = new_desk(Settings { ..each(brisk, warm, web), capacity: 5 }),
-      Sessions = Ledger {},
-      Database = ShakyDatabase {} {
+) with Sessions = Ledger.new(), Database = ShakyDatabase {} {
   sim.set_max_delay(0ms)
-  with_pool(() => tasks.each_index(clients + 1, n => if n < clients {
-    for _ in 0..=2 * n { with_connection(1m, _ => tasks.sleep(50ms) is :woke) }
-  } else {
-    var latest = 5
-    for change in changes {
-      _ = tasks.sleep(Int(change.after) * 1ms)
-      is_allowed = change.share >= max(1, Connections.books.settings.minimum)
-      expect follow_share(change.share) == is_allowed
-      if is_allowed { latest = change.share }
-    }
+  settings = Settings { ..each(brisk, warm, web), capacity: 5 }
+  with Connections = new_desk(settings) {
+    with_pool(() => tasks.each_index(clients + 1, n => if n < clients {
+      for _ in 0..=2 * n { with_connection(1m, _ => tasks.sleep(50ms) is :woke) }
+    } else {
+      var latest = 5
+      for change in changes {
+        _ = tasks.sleep(Int(change.after) * 1ms)
+        is_allowed = change.share >= max(1, settings.minimum)
+        expect follow_share(change.share) == is_allowed
+        if is_allowed { latest = change.share }
+      }
 
-    // That's long enough for a loan and a disconnect.
-    _ = tasks.sleep(60ms)
-    expect Connections.capacity() == latest and Sessions.size() <= latest
-  }))
+      // That's long enough for a loan and a disconnect.
+      _ = tasks.sleep(60ms)
+      expect Connections.capacity() == latest and Sessions.size() <= latest
+    }))
+  }
 }
 
 // The largest minimum orders more connects than can run at once.
 test "a client is answered at its deadline, however many jobs are under way"
     with Connections =
         new_desk(Settings { capacity: 20_000, max_age: 1h, minimum: each(0, 600, 20_000) }),
-      Sessions = Ledger {},
+      Sessions = Ledger.new(),
       Database = SlowDatabase { connect_time: 900ms } {
   sim.set_max_delay(0ms)
   with_pool(() => {
