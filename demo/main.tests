@@ -1,6 +1,9 @@
 import sim
 import system { FakeLog, FakeStdout }
-import ./tests/databases { Ledger, Sessions, SlowDatabase }
+import ./tests/databases {
+  BuggyDatabase, Call, CountingDatabase, Ledger, Sessions, ShakyDatabase, SlowDatabase,
+}
+import ./tests/helpers { Holders, Watch, brisk, visit, warm, web, with_pool }
 
 test "the demo serves six clients with two connections" {
   var stdout = FakeStdout.new()
@@ -10,48 +13,10 @@ test "the demo serves six clients with two connections" {
   expect lines.ends_with("6 clients were served\n")
 }
 
-// Watches the borrowers, so it sees what they really hold whatever the network loses.
-shared port Watch = Holders { enter, leave, visits }
-
-type Holders { sessions: Set<Int> = Set(), count: Int = 0 }
-
-fn Holders.enter(edit self, session: Int) {
-  expect @sessions.add(session)
-  expect @sessions.size <= 2
-  @count += 1
-}
-
-fn Holders.leave(edit self, session: Int) { @sessions.swap_remove(session) }
-
-fn Holders.visits(self) -> Int { @count }
-
-const brisk = Settings { capacity: 2, max_age: 300ms, check_after: 20ms }
-const warm = Settings { ..brisk, minimum: 1, idle_limit: 100ms, renewal_lead: 200ms }
-
 with Console = FakeStdout.new(),
   Log = FakeLog.new(),
   Database = PretendDatabase {},
-  Watch = Holders {}
-
-fn visit(timeout: Duration) {
-  with_connection(timeout, (edit connection) => {
-    Watch.enter(connection.session)
-    _ = tasks.sleep(30ms)
-    works = Database.query(connection.session, "work") is :done
-    Watch.leave(connection.session)
-    works
-  })
-}
-
-// Runs `clients` beside the pool's task, and expects the pool to end up empty.
-fn with_pool(clients: fn()) {
-  _ = tasks.all(() => {
-    clients()
-    Connections.close()
-  }, look_after_pool)
-
-  expect Connections.is_done()
-}
+  Watch = Holders.new()
 
 test "clients that run at once never share a connection, whatever fails or is canceled"
     with Connections = new_desk(each(brisk, warm)) {
@@ -186,30 +151,6 @@ test "a client that's stopped while it waits doesn't use up the pool"
   })
 }
 
-type Call = connect | ping | disconnect
-type BuggyDatabase { panics_in: Call }
-
-BuggyDatabase is Database {
-  fn connect(self) -> Database.connect {
-    @reach(:connect)
-    :connected(1)
-  }
-
-  fn query(self, _session: Int, text: Str) -> Database.query {
-    if text == "ping" { @reach(:ping) }
-    :done
-  }
-
-  fn disconnect(self, _session: Int) -> Database.disconnect {
-    @reach(:disconnect)
-    :done
-  }
-}
-
-fn BuggyDatabase.reach(self, call: Call) {
-  if call == @panics_in { panic("a bug in a driver") }
-}
-
 test "a job that panics doesn't keep its place in the pool"
     with Connections = new_desk(brisk), Database = BuggyDatabase { panics_in: each(Call.all) } {
   sim.allow_panics(10)
@@ -217,35 +158,6 @@ test "a job that panics doesn't keep its place in the pool"
     _ = run_client(0)
     _ = tasks.sleep(1s)
   })
-}
-
-fn may_panic(place: Str) {
-  if sim.should_fail(place, kinds: [:task_panic]) { panic("a bug") }
-}
-
-// Any call may panic, but never in a way that hides an open session from its caller.
-type ShakyDatabase {}
-
-ShakyDatabase is Database {
-  fn connect(self) -> Database.connect {
-    may_panic("connect")
-    session = Sessions.open()
-    if sim.should_fail("slow connect", kinds: [:cut_short]) { _ = tasks.sleep(2s) }
-    :connected(session)
-  }
-
-  fn query(self, session: Int, _text: Str) -> Database.query {
-    expect Sessions.is_open(session)
-    may_panic("query")
-    :done
-  }
-
-  fn disconnect(self, session: Int) -> Database.disconnect {
-    _ = tasks.sleep(5ms)
-    Sessions.close(session)
-    may_panic("disconnect")
-    :done
-  }
 }
 
 // Clients are canceled by this, since the fault `:cancel` can also hit Stet's own retry of a
@@ -326,7 +238,7 @@ test "the minimum is opened before any client comes, even if the first connects 
 test "after a burst, the database is left with the minimum"
     with Connections = new_desk(Settings { capacity: 5, max_age: 1h, minimum: 2, idle_limit: 1m }),
       Sessions = Ledger.new(),
-      Database = ShakyDatabase {} {
+      Database = CountingDatabase {} {
   with_pool(() => {
     tasks.each_index(20, n => { expect run_client(n) })
     _ = tasks.sleep(59s)
@@ -392,7 +304,7 @@ test "while tasks change the capacity, all are served and the database never has
 )
     with Connections = new_desk(each(brisk, warm)),
       Sessions = Ledger.new(),
-      Database = ShakyDatabase {} {
+      Database = CountingDatabase {} {
   always(
     () => Sessions.size() <= Connections.capacity(),
     () => {
@@ -407,11 +319,8 @@ test "while tasks change the capacity, all are served and the database never has
   expect Sessions.size() == 0
 }
 
-// These are the settings that README.md suggests for a web server.
-const web = Settings { capacity: 20, max_age: 30m, minimum: 4, idle_limit: 5m, renewal_lead: 2m }
-
 test "a busy pool comes down to a share that it's given once"
-    with Connections = new_desk(web), Sessions = Ledger.new(), Database = ShakyDatabase {} {
+    with Connections = new_desk(web), Sessions = Ledger.new(), Database = CountingDatabase {} {
   with_pool(() => tasks.each_index(31, n => if n < 30 {
     for _ in 0..10 { with_connection(10s, _ => tasks.sleep(100ms) is :woke) }
   } else {
@@ -427,7 +336,7 @@ test "a busy pool comes down to a share that it's given once"
 test "a quiet pool whose connections never age comes down to its share"
     with Connections = new_desk(Settings { capacity: 5, max_age: forever }),
       Sessions = Ledger.new(),
-      Database = ShakyDatabase {} {
+      Database = CountingDatabase {} {
   with_pool(() => {
     tasks.each_index(5, _ => with_connection(1s, _ => tasks.sleep(100ms) is :woke))
     _ = tasks.sleep(10m)
@@ -443,7 +352,7 @@ type Clients = Int where 0 <= it <= 6
 test "whatever its load, the pool is within its latest share once the loans that were out are back" (
   clients: Clients,
   changes: [Change; 3],
-) with Sessions = Ledger.new(), Database = ShakyDatabase {} {
+) with Sessions = Ledger.new(), Database = CountingDatabase {} {
   sim.set_max_delay(0ms)
   settings = Settings { ..each(brisk, warm, web), capacity: 5 }
   with Connections = new_desk(settings) {
