@@ -7,7 +7,7 @@ import ./connections {
 }
 
 // Returns true if the client's query was made.
-fn run_client(number: Int) -> Bool {
+pub fn run_client(number: Int) -> Bool {
   with_connection(2s, (edit connection) => {
     _ = tasks.sleep(10ms)
     Database.query(connection.session, "client {number}") is :done
@@ -29,9 +29,9 @@ fn serve(clients: Int) -> Int {
   served
 }
 
-shared type PretendDatabase { sessions: Int = 0 }
+pub shared type PretendDatabase { pub sessions: Int = 0 }
 
-PretendDatabase is Database {
+pub PretendDatabase is Database {
   fn connect(edit self) -> Database.connect {
     @sessions += 1
     Console.print("connection {@sessions} opens")
