@@ -1,4 +1,4 @@
-// Clients and jobs that panic or are stopped.
+// Calls to the database that fail, and clients and jobs that panic or are stopped.
 import pool { Settings }
 import sim
 import system { FakeLog, FakeStdout }
@@ -12,6 +12,29 @@ with Console = FakeStdout.new(),
   Log = FakeLog.new(),
   Database = PretendDatabase {},
   Watch = Holders.new()
+
+test "clients that run at once never share a connection, whatever fails or is canceled"
+    with Connections = new_desk(each(brisk, warm)) {
+  simulate(() => with_pool(() => tasks.each_index(5, n => {
+    for round in 0..3 {
+      // Some clients are canceled before their own deadline, and others time out.
+      _ = tasks.within((n + 1) * 25ms, () => visit(round * 50ms) catch _ {})
+      _ = tasks.sleep(round * 100ms)
+    }
+  })))
+}
+
+test "a refused open is tried again, and a broken connection is replaced"
+    with Connections = new_desk(brisk) {
+  Database.connect.answer_next(:refused)
+  Database.query.answer_next(:broken)
+  with_pool(() => {
+    expect visit(1s) fails :broken
+    expect run_client(0)
+  })
+
+  expect Database.connect.calls.size == 3 and Database.disconnect.calls.size == 2
+}
 
 test "a connection whose open was cut short is closed" with Connections = new_desk(brisk) {
   Database.connect.answer_next(:cut_short(:connected(77)))

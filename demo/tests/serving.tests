@@ -2,21 +2,10 @@
 import system { FakeStdout }
 import tasks
 import ../connections { Connections, Database, new_desk }
-import ../main { PretendDatabase, run_client }
+import ../main { PretendDatabase }
 import ./helpers { Holders, Watch, brisk, visit, warm, with_pool }
 
 with Console = FakeStdout.new(), Database = PretendDatabase {}, Watch = Holders.new()
-
-test "clients that run at once never share a connection, whatever fails or is canceled"
-    with Connections = new_desk(each(brisk, warm)) {
-  simulate(() => with_pool(() => tasks.each_index(5, n => {
-    for round in 0..3 {
-      // Some clients are canceled before their own deadline, and others time out.
-      _ = tasks.within((n + 1) * 25ms, () => visit(round * 50ms) catch _ {})
-      _ = tasks.sleep(round * 100ms)
-    }
-  })))
-}
 
 test "patient clients are all served, as connections age and are replaced"
     with Connections = new_desk(each(brisk, warm)) {
@@ -25,18 +14,6 @@ test "patient clients are all served, as connections age and are replaced"
 
   // Each looks for its answer when it asks, and when there is one.
   expect Connections.take_answer.calls.size <= 2 * 100
-}
-
-test "a refused open is tried again, and a broken connection is replaced"
-    with Connections = new_desk(brisk) {
-  Database.connect.answer_next(:refused)
-  Database.query.answer_next(:broken)
-  with_pool(() => {
-    expect visit(1s) fails :broken
-    expect run_client(0)
-  })
-
-  expect Database.connect.calls.size == 3 and Database.disconnect.calls.size == 2
 }
 
 test "closing the pool turns away the clients that are waiting, without delay"
