@@ -15,8 +15,7 @@ fn Pool.start_next_action(edit self) -> Action<T>? {
   if @waiters.front() is some((number, waiter))
       and @clock <= waiter.deadline
       and @members.choose(waiter.arrived_at, @clock) is some(id) {
-    _ = @waiters.leave(number)
-    return :lend(Request { pool_id: @id, number }, @members.hand_out(id, :lent))
+    return @lend(number, id)
   }
 
   // Late waiters go before anything is opened for them.
@@ -144,6 +143,16 @@ fn Pool.next_open_at(self) -> MonotonicTime? {
 
 // Whether there's no room for another member, which is always so during a step down.
 fn Pool.is_full(self) -> Bool { @members.size() >= @target }
+
+fn Pool.lend(edit self, number: Int, id: Int) -> Action<T> {
+  proved require @members.get(id)?.status == :idle
+  claim result is :lend(_, loan)
+    and loan.ticket.member_id == id
+    and @has_handed_out(loan.ticket, loan.member, :lent, old self)
+
+  _ = @waiters.leave(number)
+  :lend(Request { pool_id: @id, number }, @members.hand_out(id, :lent))
+}
 
 fn Pool.retire(edit self, id: Int) -> Action<T> {
   proved require @members.get(id)?.status == :idle
